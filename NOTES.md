@@ -1,0 +1,20 @@
+# Notes
+
+## Open questions
+- **Does an empty log count toward a clean verdict?** SPEC.md says that clean needs two modules that answered, but not that two are enough. A wiped log confirms nothing, so here it takes two modules that each sent at least one record. A module with an empty log is still listed as having answered.
+- **Should the report list every contradicting pair?** One rollback in ten years of daily records makes millions of them. So each record that reads too low is reported once for each module that contradicts it, beside that module's highest earlier reading. The report has the whole logs too.
+- **What is a plausible timestamp?** Here it's one inside a window that the caller gives, such as from the day the vehicle was built until now. One record outside it makes the module's whole reply malformed. So a module with a bad clock gives no evidence, and the vehicle can be clean on the word of two others.
+- **How small is the tolerance?** It's 1.0 km unless the caller gives another. That covers a module that keeps whole kilometers. One that keeps whole miles needs 1.7 km.
+
+## Rules that must always hold
+1. **No silent module is accused.** A module that timed out, sent a malformed reply or couldn't be reached is never named in a finding.
+2. **Every finding has evidence.** It cites two records that the named modules sent, and the later one is lower than the earlier one by more than the tolerance.
+3. **Clean means checked.** The verdict is clean only if at least two different modules answered, and no pair of their records contradicts.
+4. **No rollback is missed.** If two records contradict, the verdict is rollback and the later record is cited, however few modules answered.
+5. **Every module is accounted for.** Each one that was asked is listed once, as having answered or not.
+6. **One bad module doesn't spoil the inspection.** The modules are asked at once, and one that hangs or sends nonsense costs only its own answer and its own deadline.
+
+## Other rules
+- Two records with the same timestamp never contradict, since neither is later.
+- Two records from the same module can contradict, and get the same tolerance.
+- A log may come in any order. Only its timestamps say which record is later.
