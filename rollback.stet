@@ -21,29 +21,114 @@ pub data Reading { module: Text, record: Record }
 // A suspect pair: `later` has the later timestamp, and yet reads lower by more than the tolerance.
 pub data Finding { earlier: Reading, later: Reading }
 
+pub spec fn contradicts(earlier: Record, later: Record, tolerance: Int) -> Bool {
+  earlier.timestamp < later.timestamp and earlier.mileage - later.mileage > tolerance
+}
+
+pub spec fn is_from(logs: [ModuleLog], reading: Reading) -> Bool {
+  any log in logs {
+    log.module == reading.module and log.records.has(reading.record)
+  }
+}
+
+// Each finding cites two records that its modules sent, and they contradict.
+pub spec fn are_founded(findings: [Finding], logs: [ModuleLog], tolerance: Int) -> Bool {
+  every finding in findings {
+    is_from(logs, finding.earlier)
+      and is_from(logs, finding.later)
+      and contradicts(finding.earlier.record, finding.later.record, tolerance)
+  }
+}
+
+// Whenever `earlier` and `later` contradict, a finding names both modules, cites `later`, and shows
+// at least as large a drop.
+spec fn report_all_pairs(
+  findings: [Finding],
+  witness: ModuleLog,
+  suspect: ModuleLog,
+  tolerance: Int,
+) -> Bool {
+  every later in suspect.records {
+    every earlier in witness.records {
+      if contradicts(earlier, later, tolerance) {
+        any finding in findings {
+          finding.earlier.module == witness.module
+            and finding.earlier.record.mileage >= earlier.mileage
+            and finding.later.module == suspect.module
+            and finding.later.record == later
+        }
+      }
+    }
+  }
+}
+
+pub spec fn are_complete(findings: [Finding], logs: [ModuleLog], tolerance: Int) -> Bool {
+  every witness in logs {
+    every suspect in logs { report_all_pairs(findings, witness, suspect, tolerance) }
+  }
+}
+
 // Returns a finding for each record that reads too low and each module that contradicts it. It
 // cites that module's highest earlier record, since a list of all the pairs would grow with the
 // square of the logs' size.
 pub fn find_rollbacks(logs: [ModuleLog], tolerance: Tolerance) -> List<Finding> {
-  logs.flat_map(witness => {
-    peaks = find_peaks(witness.records)
-    logs.flat_map(log => log.records.filter_map(record => {
-      peak = try contradicting_peak(peaks, record, tolerance)
-      Finding {
-        earlier: Reading { module: witness.module, record: peak },
-        later: Reading { module: log.module, record },
-      }
-    }))
-  })
+  claim are_founded(result, logs, tolerance)
+  claim are_complete(result, logs, tolerance)
+
+  logs.flat_map(witness => contradicted_by(witness, logs, tolerance))
+}
+
+// Returns the findings whose earlier record is in `witness`.
+fn contradicted_by(witness: ModuleLog, logs: [ModuleLog], tolerance: Tolerance) -> List<Finding> {
+  claim every finding in result {
+    finding.earlier.module == witness.module
+      and witness.records.has(finding.earlier.record)
+      and is_from(logs, finding.later)
+      and contradicts(finding.earlier.record, finding.later.record, tolerance)
+  }
+
+  claim every suspect in logs { report_all_pairs(result, witness, suspect, tolerance) }
+
+  peaks = find_peaks(witness.records)
+  logs.flat_map(suspect => suspect.records.filter_map(record => {
+    peak = try contradicting_peak(peaks, record, tolerance)
+    Finding {
+      earlier: Reading { module: witness.module, record: peak },
+      later: Reading { module: suspect.module, record },
+    }
+  }))
+}
+
+spec fn is_rising(records: [Record]) -> Bool {
+  every j in 0..records.size {
+    every i in 0..j {
+      records[i].timestamp <= records[j].timestamp and records[i].mileage < records[j].mileage
+    }
+  }
+}
+
+// Some peak is no later than `record`, and no lower.
+spec fn covers(peaks: [Record], record: Record) -> Bool {
+  any peak in peaks {
+    peak.timestamp <= record.timestamp and peak.mileage >= record.mileage
+  }
 }
 
 // Returns the records that set a new highest mileage, in order of time.
 fn find_peaks(records: [Record]) -> List<Record> {
+  claim is_rising(result)
+  claim every peak in result { records.has(peak) }
+  claim every record in records { covers(result, record) }
+
   var by_time = copy records
   by_time.sort_by_int(record => record.timestamp)
 
   var peaks = List<Record>()
-  for record in by_time {
+  for at, record in by_time {
+    invariant is_rising(peaks)
+    invariant every peak in peaks { by_time[..at].has(peak) }
+    invariant every done in by_time[..at] { covers(peaks, done) }
+
     if peaks.last() is some(top) and record.mileage <= top.mileage { continue }
     peaks.push(record)
   }
@@ -53,6 +138,14 @@ fn find_peaks(records: [Record]) -> List<Record> {
 
 // Returns the highest of the peaks before `record`, if it contradicts `record`.
 fn contradicting_peak(peaks: [Record], record: Record, tolerance: Tolerance) -> Record? {
+  proved require is_rising(peaks)
+  claim if result is some(found) { peaks.has(found) and contradicts(found, record, tolerance) }
+  claim every other in peaks {
+    if contradicts(other, record, tolerance) {
+      result is some(found) and found.mileage >= other.mileage
+    }
+  }
+
   earlier = peaks.partition_point(peak => peak.timestamp < record.timestamp)
   peak = try peaks[..earlier].last()
   if i128(peak.mileage) - record.mileage > tolerance { peak } else { none }
