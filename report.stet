@@ -1,0 +1,131 @@
+// Turns the modules' replies into a report with a verdict.
+
+import ./rollback { Finding, ModuleLog, Record, Tolerance }
+
+// Why a module gave no usable log. None of these counts against the vehicle.
+pub type Reason = timed_out | malformed | unreachable
+
+// What came of asking one module.
+pub data Reply { module: Text, outcome: Outcome }
+pub type Outcome = records(List<Record>) | missing(Reason)
+
+// A module that gave no usable log.
+pub data Unanswered { module: Text, reason: Reason }
+
+pub type Verdict =
+  // At least two modules sent records, and no two records contradict.
+  | clean
+  // There's at least one finding.
+  | rollback
+  // Nothing contradicts, but fewer than two modules sent records.
+  | inconclusive
+
+pub data Report {
+  verdict: Verdict,
+  // The suspect pairs. A record that reads too low is here once for each module that contradicts
+  // it, beside that module's highest earlier record.
+  findings: List<Finding>,
+  // The modules that answered, in the order they were listed, each with the log that it sent.
+  answered: List<ModuleLog>,
+  // The other modules, in the order they were listed.
+  unanswered: List<Unanswered>,
+}
+
+// **No silent module is accused.**
+pub spec fn Report.spares_the_silent(self) -> Bool {
+  every finding in @findings {
+    every silent in @unanswered {
+      finding.earlier.module != silent.module and finding.later.module != silent.module
+    }
+  }
+}
+
+// Two different modules each sent a record.
+spec fn Report.has_two_sources(self) -> Bool {
+  any a in @answered {
+    any b in @answered {
+      a.module != b.module and a.records.size > 0 and b.records.size > 0
+    }
+  }
+}
+
+spec fn Report.is_consistent(self, tolerance: Int) -> Bool {
+  every a in @answered {
+    every b in @answered {
+      every earlier in a.records {
+        every later in b.records { not rollback.contradicts(earlier, later, tolerance) }
+      }
+    }
+  }
+}
+
+// **Clean means checked,** and **no rollback is missed.**
+pub spec fn Report.has_right_verdict(self, tolerance: Int) -> Bool {
+  match @verdict {
+    :clean => @is_consistent(tolerance) and @has_two_sources()
+    :rollback => not @is_consistent(tolerance)
+    :inconclusive => @is_consistent(tolerance) and not @has_two_sources()
+  }
+}
+
+// The report has this reply as it came.
+pub spec fn Report.lists(self, reply: Reply) -> Bool {
+  match reply.outcome {
+    :records(records) => any log in @answered {
+      log.module == reply.module and log.records == records
+    }
+    :missing(reason) => any silent in @unanswered {
+      silent.module == reply.module and silent.reason == reason
+    }
+  }
+}
+
+pub fn judge(replies: [Reply], tolerance: Tolerance) -> Report {
+  proved require every j in 0..replies.size {
+    every i in 0..j { replies[i].module != replies[j].module }
+  }
+
+  claim every reply in replies { result.lists(reply) }
+  claim result.answered.size + result.unanswered.size == replies.size
+  claim result.spares_the_silent()
+  claim rollback.are_founded(result.findings, result.answered, tolerance)
+  claim rollback.are_complete(result.findings, result.answered, tolerance)
+  claim result.has_right_verdict(tolerance)
+
+  var answered = List<ModuleLog>(), unanswered = List<Unanswered>()
+  for at, reply in replies {
+    invariant every log in answered {
+      every i in at..replies.size { log.module != replies[i].module }
+    }
+
+    invariant every silent in unanswered {
+      every i in at..replies.size { silent.module != replies[i].module }
+    }
+
+    invariant every log in answered {
+      every silent in unanswered { log.module != silent.module }
+    }
+
+    match reply.outcome {
+      :records(records) => answered.push(ModuleLog { module: reply.module, records })
+      :missing(reason) => unanswered.push(Unanswered { module: reply.module, reason })
+    }
+  }
+
+  findings = rollback.find_rollbacks(answered, tolerance)
+  verdict: Verdict = if not findings.is_empty() {
+    :rollback
+  } else if has_second_source(answered) {
+    :clean
+  } else {
+    :inconclusive
+  }
+
+  Report { verdict, findings, answered, unanswered }
+}
+
+// An empty log confirms nothing, so it isn't a source.
+fn has_second_source(logs: [ModuleLog]) -> Bool {
+  first = logs.first_where(log => not log.records.is_empty()) else return false
+  logs.any(log => log.module != first.module and not log.records.is_empty())
+}

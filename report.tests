@@ -1,0 +1,42 @@
+// A reply with one record for each mileage, a second apart from `start` on.
+fn sent(module: Str, start: Int, mileages: [Int]) -> Reply {
+  records =
+    List.filled_by(mileages.size, i => Record { timestamp: start + i, mileage: mileages[i] })
+  Reply { module, outcome: :records(records) }
+}
+
+fn silent(module: Str, reason: Reason) -> Reply { Reply { module, outcome: :missing(reason) } }
+
+fn verdict_of(replies: [Reply]) -> Verdict { judge(replies, 10).verdict }
+
+test "two modules that agree are clean, even if a third is silent" {
+  reason = each(Reason.all)
+  report = judge([sent("cluster", 1, [100]), silent("body", reason), sent("engine", 2, [200])], 10)
+  expect report.verdict == :clean and report.findings.is_empty()
+  expect report.answered.map(log => log.module) == ["cluster", "engine"]
+  expect report.unanswered == [Unanswered { module: "body", reason }]
+}
+
+test "fewer than two answers are inconclusive" {
+  expect verdict_of([]) == :inconclusive
+  expect verdict_of([silent("cluster", :timed_out), silent("engine", :malformed)]) == :inconclusive
+  expect verdict_of([sent("cluster", 1, [100, 200]), silent("engine", :timed_out)]) == :inconclusive
+}
+
+test "an empty log is an answer, but confirms nothing" {
+  report = judge([sent("engine", 1, []), sent("cluster", 1, [100, 200])], 10)
+  expect report.verdict == :inconclusive and report.answered.size == 2
+  expect verdict_of([sent("engine", 1, []), sent("cluster", 1, [1]), sent("body", 2, [2])])
+    == :clean
+}
+
+test "two modules that contradict are a rollback" {
+  report = judge([sent("cluster", 2, [100]), sent("engine", 1, [900])], 10)
+  expect report.verdict == :rollback
+  expect report.findings.map(it => "{it.earlier.module} > {it.later.module}")
+    == ["engine > cluster"]
+}
+
+test "a module that contradicts itself is a rollback, even if it's the only one that answered" {
+  expect verdict_of([sent("cluster", 1, [900, 100]), silent("engine", :timed_out)]) == :rollback
+}
