@@ -1,1 +1,92 @@
 // Asks a vehicle's modules for their mileage logs, and reports whether the odometer was wound back.
+
+import tasks
+
+import ./report { Outcome, Reply, Report }
+import ./rollback { Record, Tolerance }
+
+// Whatever a module sends, the inspection has to end in a report.
+must not panic
+
+// How long a module has to answer, counted from when it's asked.
+pub type Deadline = Duration where it > 0s, "a deadline has to be more than zero"
+
+// A module to ask. Its name is whatever your `Bus` knows it by.
+pub data Module { name: Text, deadline: Deadline }
+
+// The times that a record could really have, such as from the day the vehicle was built until now.
+// Both ends are included, and are in seconds since the start of 1970, in UTC.
+pub data Window { earliest: Int, latest: Int }
+  where earliest <= latest, "the window ends before it begins"
+
+// One kilometer, which covers a module that rounds to whole kilometers.
+export const default_tolerance: Tolerance = 10
+
+// The connection to the vehicle, which the diagnostic tool provides.
+pub port Bus {
+  // Returns a module's whole log, in any order. Don't leave out the records that aren't in
+  // `plausible`: the library checks them, and takes such a reply as malformed. Return Malformed for
+  // a reply that you can't decode, and Unreachable if the bus fails, since an error ends the whole
+  // inspection. The library applies the deadline, so wait as long as it takes, but don't block.
+  read_log(module: Str, plausible: Window) readonly within forever
+    -> records(List<Record>) | unreachable
+    guarded claim if result is :records(records) {
+      records.all(record => {
+        record.mileage >= 0 and plausible.earliest <= record.timestamp <= plausible.latest
+      })
+    }
+}
+
+pub type Problem =
+  // This name was listed twice, which would let one module confirm itself.
+  | duplicate_module(Text)
+  // The call was stopped from outside, so a module's silence would say nothing about that module.
+  | canceled
+
+Problem is Shown {
+  fn text(self) -> Text {
+    match self {
+      :duplicate_module(name) => "the module {name} is listed twice"
+      :canceled => "the inspection was canceled"
+    }
+  }
+}
+
+// Asks all the modules at once, and compares the logs of those that answer in time. It returns when
+// each has answered or passed its own deadline.
+export fn inspect(modules: [Module], plausible: Window, tolerance: Tolerance) waits -> Report
+    fails Problem {
+  if find_duplicate(modules) is some(name) { fail :duplicate_module(name) }
+
+  outcomes = tasks.map(modules, module => ask(module, plausible))
+  if tasks.is_canceled() { fail :canceled }
+
+  replies =
+    List.filled_by(modules.size, i => Reply { module: modules[i].name, outcome: outcomes[i] })
+  report.judge(replies, tolerance)
+}
+
+fn find_duplicate(modules: [Module]) -> Text? {
+  claim (result is none) == every j in 0..modules.size {
+    every i in 0..j { modules[i].name != modules[j].name }
+  }
+
+  for at, module in modules {
+    if modules[..at].any(other => other.name == module.name) { return module.name }
+  }
+
+  none
+}
+
+fn ask(module: Module, plausible: Window) -> Outcome {
+  // What a provider returns after it's interrupted may be only part of the log.
+  :whole(answer) = tasks.within(module.deadline, () => Bus.read_log(module.name, plausible))
+    else return :missing(:timed_out)
+
+  match answer {
+    :records(records) => :records(records)
+    :unreachable => :missing(:unreachable)
+    :malformed => :missing(:malformed)
+    :timed_out | :canceled => :missing(:timed_out)
+  }
+}

@@ -1,0 +1,144 @@
+import sim
+
+import ./report { Unanswered }
+
+const window = Window { earliest: 1000, latest: 2000 }
+
+// A module of a fake vehicle, which answers after `delay`. If it's interrupted, it answers all the
+// same, so the library is what has to throw a late log away.
+data FakeModule { name: Text, delay: Duration, deadline: Deadline = 1s, records: List<Record> }
+
+type FakeVehicle { modules: List<FakeModule> }
+
+FakeVehicle is Bus {
+  fn read_log(self, module: Str, _plausible: Window) -> Bus.read_log {
+    fake = @modules.first_where(fake => fake.name == module) else return :unreachable
+    _ = tasks.sleep(fake.delay)
+    :records(fake.records)
+  }
+}
+
+fn fake(name: Str, delay: Duration, timestamp: Int, mileage: Int) -> FakeModule {
+  FakeModule { name, delay, records: [Record { timestamp, mileage }] }
+}
+
+fn inspect_fakes(fakes: [FakeModule]) -> Report {
+  modules = fakes.map(fake => Module { name: fake.name, deadline: fake.deadline })
+  with Bus = FakeVehicle { modules: fakes } { inspect(modules, window, default_tolerance) }
+}
+
+fn names_that_answered(found: Report) -> List<Text> { found.answered.map(log => log.module) }
+
+test "a finding cites what the modules sent" {
+  found = inspect_fakes([fake("cluster", 10ms, 1500, 100), fake("engine", 20ms, 1400, 900)])
+  expect found.verdict == :rollback
+  expect found.findings == [
+    rollback.Finding {
+      earlier: rollback.Reading {
+        module: "engine",
+        record: Record { timestamp: 1400, mileage: 900 },
+      },
+      later: rollback.Reading {
+        module: "cluster",
+        record: Record { timestamp: 1500, mileage: 100 },
+      },
+    },
+  ]
+}
+
+test "the modules are asked at once" {
+  sim.set_max_delay(0ms)
+  start = Clock.monotonic()
+  found = inspect_fakes(List.filled_by(50, i => fake("module {i}", 900ms, 1000 + i, i)))
+  expect found.verdict == :clean and found.answered.size == 50
+  expect Clock.monotonic() - start == 900ms
+}
+
+test "each module has its own deadline, and a late log is no evidence" {
+  sim.set_max_delay(0ms)
+  start = Clock.monotonic()
+  found = inspect_fakes([
+    FakeModule { ..fake("cluster", 300ms, 1900, 1), deadline: 200ms },
+    FakeModule { ..fake("engine", 300ms, 1400, 800), deadline: 400ms },
+    FakeModule { ..fake("body", 1h, 1900, 2), deadline: 2s },
+    fake("brakes", 10ms, 1500, 900),
+  ])
+
+  expect found.verdict == :clean and names_that_answered(found) == ["engine", "brakes"]
+  expect found.unanswered == [
+    Unanswered { module: "cluster", reason: :timed_out },
+    Unanswered { module: "body", reason: :timed_out },
+  ]
+  expect Clock.monotonic() - start == 2s
+}
+
+test "a module that gives no log is listed with the reason" {
+  (answer, reason) = each<(Bus.read_log, report.Reason)>(
+    (:malformed, :malformed),
+    (:unreachable, :unreachable),
+    (:timed_out, :timed_out),
+  )
+
+  Bus.read_log.answer_next(answer)
+  found = inspect([Module { name: "body", deadline: 1s }], window, default_tolerance)
+  expect found.verdict == :inconclusive
+  expect found.unanswered == [Unanswered { module: "body", reason }]
+}
+
+test "a vehicle with no modules is inconclusive" {
+  expect inspect_fakes([]).verdict == :inconclusive
+}
+
+test "a module that's listed twice is refused before any is asked" {
+  modules = ["body", "engine", "body"].map(name => Module { name, deadline: 1s })
+  expect inspect(modules, window, default_tolerance) fails :duplicate_module("body")
+  expect Bus.read_log never called
+}
+
+test "the caller's own deadline isn't blamed on a module" {
+  fakes = [
+    fake("cluster", 10ms, 1400, 1),
+    fake("engine", 10ms, 1500, 2),
+    fake("body", 900ms, 1600, 3),
+  ]
+  expect tasks.limit_waits(500ms, () => inspect_fakes(fakes)) fails :canceled
+}
+
+test "inspections that run at the same time don't mix, in any order of tasks" {
+  honest = [
+    fake("cluster", 10ms, 1500, 900),
+    fake("engine", 10ms, 1400, 800),
+    fake("body", 1h, 1900, 0),
+  ]
+  wound_back = [fake("cluster", 10ms, 1500, 100), fake("engine", 10ms, 1400, 800)]
+  sim.set_max_delay(50ms)
+  simulate(only: [], () => {
+    reports =
+      tasks.map([honest.list(), wound_back.list(), honest.list()], fakes => inspect_fakes(fakes))
+    expect reports.map(found => found.verdict) == [:clean, :rollback, :clean]
+    expect reports.all(found => names_that_answered(found) == ["cluster", "engine"])
+  })
+}
+
+test "whichever calls are lost or late, the verdict rests on the modules that answered" {
+  fakes = [
+    fake("cluster", 10ms, 1600, 100),
+    fake("engine", 10ms, 1400, 800),
+    fake("body", 10ms, 1500, 900),
+  ]
+  simulate(() => {
+    found = inspect_fakes(fakes)
+    names = names_that_answered(found)
+    expect (names + found.unanswered.map(silent => silent.module)).sorted()
+      == ["body", "cluster", "engine"]
+    expect found.findings.all(it => names.has(it.earlier.module) and names.has(it.later.module))
+    expect found.verdict
+      == if names.size < 2 {
+        :inconclusive
+      } else if names.has("cluster") {
+        :rollback
+      } else {
+        :clean
+      }
+  })
+}
