@@ -52,24 +52,70 @@ Problem is Shown {
   }
 }
 
+spec fn have_distinct_names(modules: [Module]) -> Bool {
+  every j in 0..modules.size {
+    every i in 0..j { modules[i].name != modules[j].name }
+  }
+}
+
+spec fn are_plausible(records: [Record], window: Window) -> Bool {
+  every record in records {
+    record.mileage >= 0 and window.earliest <= record.timestamp <= window.latest
+  }
+}
+
+// **Every module is accounted for.** The names are distinct, so with these sizes each is there
+// once.
+spec fn accounts_for(found: Report, modules: [Module]) -> Bool {
+  found.answered.size + found.unanswered.size == modules.size and every module in modules {
+    (any log in found.answered { log.module == module.name })
+      or (any silent in found.unanswered { silent.module == module.name })
+  }
+}
+
 // Asks all the modules at once, and compares the logs of those that answer in time. It returns when
 // each has answered or passed its own deadline.
 export fn inspect(modules: [Module], plausible: Window, tolerance: Tolerance) waits -> Report
     fails Problem {
+  claim (fails :duplicate_module(_)) == not have_distinct_names(modules)
+  claim if succeeds {
+    accounts_for(result, modules)
+      and result.spares_the_silent()
+      and rollback.are_founded(result.findings, result.answered, tolerance)
+      and rollback.are_complete(result.findings, result.answered, tolerance)
+      and result.has_right_verdict(tolerance)
+  }
+
+  // Each log in the report is one that the bus really gave for that module.
+  claim if succeeds {
+    every log in result.answered {
+      are_plausible(log.records, plausible)
+        and any Bus.read_log(name, _) returned answer {
+          name == log.module and answer is :records(sent) and sent == log.records
+        }
+    }
+  }
+
   if find_duplicate(modules) is some(name) { fail :duplicate_module(name) }
 
-  outcomes = tasks.map(modules, module => ask(module, plausible))
-  if tasks.is_canceled() { fail :canceled }
-
   replies =
-    List.filled_by(modules.size, i => Reply { module: modules[i].name, outcome: outcomes[i] })
+    tasks.map(modules, module => Reply { module: module.name, outcome: ask(module, plausible) })
+  prove every i, module in modules { replies[i].module == module.name }
+  prove every reply in replies {
+    if reply.outcome is :records(records) {
+      are_plausible(records, plausible)
+        and any Bus.read_log(name, _) returned answer {
+          name == reply.module and answer is :records(sent) and sent == records
+        }
+    }
+  }
+
+  if tasks.is_canceled() { fail :canceled }
   report.judge(replies, tolerance)
 }
 
 fn find_duplicate(modules: [Module]) -> Text? {
-  claim (result is none) == every j in 0..modules.size {
-    every i in 0..j { modules[i].name != modules[j].name }
-  }
+  claim (result is none) == have_distinct_names(modules)
 
   for at, module in modules {
     if modules[..at].any(other => other.name == module.name) { return module.name }
@@ -79,6 +125,13 @@ fn find_duplicate(modules: [Module]) -> Text? {
 }
 
 fn ask(module: Module, plausible: Window) -> Outcome {
+  claim if result is :records(records) { are_plausible(records, plausible) }
+  claim if result is :records(records) {
+    any Bus.read_log(name, _) returned answer {
+      name == module.name and answer is :records(sent) and sent == records
+    }
+  }
+
   // What a provider returns after it's interrupted may be only part of the log.
   :whole(answer) = tasks.within(module.deadline, () => Bus.read_log(module.name, plausible))
     else return :missing(:timed_out)

@@ -86,6 +86,12 @@ pub fn judge(replies: [Reply], tolerance: Tolerance) -> Report {
   }
 
   claim every reply in replies { result.lists(reply) }
+  claim every log in result.answered {
+    any reply in replies {
+      reply.module == log.module and reply.outcome is :records(sent) and sent == log.records
+    }
+  }
+
   claim result.answered.size + result.unanswered.size == replies.size
   claim result.spares_the_silent()
   claim rollback.are_founded(result.findings, result.answered, tolerance)
