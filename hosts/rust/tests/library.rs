@@ -1,0 +1,157 @@
+//! Tests the library across the real binding, with real time. Only here can a module break the
+//! check on its records, since a fake in Stet has to keep it.
+use std::thread;
+use std::time::{Duration, Instant};
+
+use inspector::{SimulatedModule, SimulatedVehicle};
+use stet_odometer::*;
+
+const WINDOW: Window = Window { earliest: 1000, latest: 2000 };
+const NEVER: u64 = 3_600_000;
+
+type Inspection = Result<Report, stet::Error<Problem>>;
+
+fn module(name: &str, deadline_ms: i64) -> Module {
+    Module { name: name.into(), deadline: stet::Micros(deadline_ms * 1000) }
+}
+
+/// Each entry is a module's name, its delay in milliseconds and its reply.
+fn vehicle(entries: &[(&str, u64, &str)]) -> SimulatedVehicle {
+    let modules = entries.iter().map(|&(name, delay_ms, reply)| SimulatedModule {
+        name: name.into(),
+        delay: Duration::from_millis(delay_ms),
+        reply: reply.into(),
+    });
+    SimulatedVehicle { modules: modules.collect() }
+}
+
+fn ask(modules: &[Module], bus: &impl Bus) -> Inspection {
+    stet::block_on(inspect(modules, &WINDOW, DEFAULT_TOLERANCE, bus))
+}
+
+/// Asks every module, with a deadline that even a busy machine meets.
+fn ask_all(vehicle: &SimulatedVehicle) -> Report {
+    let modules: Vec<_> = vehicle.modules.iter().map(|it| module(&it.name, 60_000)).collect();
+    ask(&modules, vehicle).unwrap()
+}
+
+fn unanswered(module: &str, reason: Reason) -> Unanswered {
+    Unanswered { module: module.into(), reason }
+}
+
+fn reading(module: &str, timestamp: i64, mileage: i64) -> Reading {
+    Reading { module: module.into(), record: Record { timestamp, mileage } }
+}
+
+#[test]
+fn a_drop_of_more_than_a_kilometer_is_a_rollback() {
+    let report = ask_all(&vehicle(&[("cluster", 0, "1500 889"), ("engine", 0, "1400 900")]));
+    assert_eq!(report.verdict, Verdict::Rollback);
+    let (earlier, later) = (reading("engine", 1400, 900), reading("cluster", 1500, 889));
+    assert_eq!(report.findings, [Finding { earlier, later }]);
+
+    let report = ask_all(&vehicle(&[("cluster", 0, "1500 890"), ("engine", 0, "1400 900")]));
+    assert_eq!(report.verdict, Verdict::Clean);
+}
+
+#[test]
+fn one_bad_record_makes_a_reply_malformed_and_accuses_nobody() {
+    let extremes =
+        [format!("{} 5", i64::MAX), format!("{} 5", i64::MIN), format!("1500 {}", i64::MIN)];
+    let plain = ["1500 -1", "999 5", "2001 5", "1500", "?? ??"];
+    for bad in plain.into_iter().chain(extremes.iter().map(String::as_str)) {
+        // The good records would be a rollback if they were believed.
+        let reply = format!("1600 5\n{bad}\n1700 6");
+        let report = ask_all(&vehicle(&[
+            ("cluster", 0, "1400 900"),
+            ("body", 0, &reply),
+            ("engine", 0, "1500 950"),
+        ]));
+        assert_eq!(report.unanswered, [unanswered("body", Reason::Malformed)], "{bad}");
+        assert_eq!((report.verdict, report.findings), (Verdict::Clean, vec![]), "{bad}");
+    }
+}
+
+#[test]
+fn records_at_the_edges_of_what_is_plausible_are_accepted() {
+    let highest = format!("2000 {}", i64::MAX);
+    let report = ask_all(&vehicle(&[("cluster", 0, "1000 0"), ("engine", 0, &highest)]));
+    assert_eq!((report.verdict, report.unanswered), (Verdict::Clean, vec![]));
+}
+
+#[test]
+fn each_module_has_its_own_deadline() {
+    let vehicle = vehicle(&[
+        ("cluster", 300, "1400 900"),
+        ("body", NEVER, "1900 1"),
+        ("engine", 300, "1500 950"),
+    ]);
+    let modules = [
+        module("cluster", 60_000),
+        module("body", 50),
+        module("engine", 60_000),
+        module("trailer", 60_000),
+    ];
+    let start = Instant::now();
+    let report = ask(&modules, &vehicle).unwrap();
+    assert!(start.elapsed() < Duration::from_secs(30));
+    assert_eq!(report.verdict, Verdict::Clean);
+    assert_eq!(
+        report.unanswered,
+        [unanswered("body", Reason::TimedOut), unanswered("trailer", Reason::Unreachable)]
+    );
+}
+
+#[test]
+fn the_modules_are_asked_at_once() {
+    let names: Vec<_> = (0..100).map(|i| format!("module {i}")).collect();
+    let entries: Vec<_> = names.iter().map(|name| (name.as_str(), 300, "1500 900")).collect();
+    let start = Instant::now();
+    assert_eq!(ask_all(&vehicle(&entries)).answered.len(), 100);
+    assert!(start.elapsed() < Duration::from_secs(10), "one at a time takes 30 s");
+}
+
+#[test]
+fn threads_can_inspect_at_the_same_time() {
+    let honest = vehicle(&[("cluster", 20, "1500 950"), ("engine", 10, "1400 900")]);
+    let wound_back = vehicle(&[("cluster", 10, "1500 100"), ("engine", 20, "1400 900")]);
+    thread::scope(|scope| {
+        for _ in 0..4 {
+            scope.spawn(|| assert_eq!(ask_all(&honest).verdict, Verdict::Clean));
+            scope.spawn(|| assert_eq!(ask_all(&wound_back).verdict, Verdict::Rollback));
+        }
+    });
+}
+
+#[test]
+fn a_callers_mistakes_are_refused() {
+    let bus = vehicle(&[]);
+    let twice = ask(&[module("body", 50), module("body", 90)], &bus);
+    assert!(
+        matches!(twice, Err(stet::Error::Failed(Problem::DuplicateModule(name))) if name == "body")
+    );
+
+    let backward = Window { earliest: 2000, latest: 1999 };
+    for result in [
+        ask(&[module("body", 0)], &bus),
+        stet::block_on(inspect(&[], &backward, 10, &bus)),
+        stet::block_on(inspect(&[], &WINDOW, -1, &bus)),
+    ] {
+        let Err(stet::Error::Call(error)) = result else { panic!("not refused: {result:?}") };
+        assert_eq!(error.kind, stet::ErrorKind::InvalidArgument);
+    }
+}
+
+#[test]
+fn an_error_from_the_bus_ends_the_inspection() {
+    struct Unplugged;
+    impl Bus for Unplugged {
+        async fn read_log(&self, _: String, _: Window) -> Result<BusReadLog, stet::BoxError> {
+            Err("the adapter is unplugged".into())
+        }
+    }
+
+    let result = ask(&[module("body", 60_000)], &Unplugged);
+    let Err(stet::Error::Call(error)) = result else { panic!("not ended: {result:?}") };
+    assert_eq!(error.cause.unwrap().to_string(), "the adapter is unplugged");
+}
