@@ -1,0 +1,99 @@
+//! Inspects the simulated vehicle that a file describes, and prints the report.
+//!
+//! The file has a line `window EARLIEST LATEST`, and for each module a line
+//! `module NAME DEADLINE_MS DELAY_MS`, followed by the lines of its reply.
+use std::error::Error;
+use std::io::{self, BufWriter, Write};
+use std::process::ExitCode;
+use std::time::Duration;
+use std::{env, fs};
+
+use inspector::{SimulatedModule, SimulatedVehicle};
+use stet_odometer::{
+    inspect, stet, Module, Reading, Reason, Report, Verdict, Window, DEFAULT_TOLERANCE,
+};
+
+type Result<T> = std::result::Result<T, Box<dyn Error>>;
+
+fn main() -> ExitCode {
+    ExitCode::from(match run() {
+        Ok(Verdict::Clean) => 0,
+        Ok(Verdict::Rollback) => 1,
+        Ok(Verdict::Inconclusive) => 2,
+        Err(error) => {
+            eprintln!("inspector: {error}");
+            3
+        }
+    })
+}
+
+fn run() -> Result<Verdict> {
+    let args: Vec<_> = env::args_os().skip(1).collect();
+    let [path] = &args[..] else { return Err("usage: inspector VEHICLE_FILE".into()) };
+    let text = fs::read_to_string(path).map_err(|error| format!("can't read {path:?}: {error}"))?;
+    let (window, modules, vehicle) = parse(&text)?;
+
+    let report = stet::block_on(inspect(&modules, &window, DEFAULT_TOLERANCE, &vehicle))?;
+
+    let mut out = BufWriter::new(io::stdout().lock());
+    write_report(&mut out, &report)?;
+    out.flush()?;
+    Ok(report.verdict)
+}
+
+fn parse(text: &str) -> Result<(Window, Vec<Module>, SimulatedVehicle)> {
+    let mut window = None;
+    let mut modules = Vec::new();
+    let mut simulated = Vec::new();
+    for (index, line) in text.lines().enumerate() {
+        let bad_line = || format!("can't understand line {}", index + 1);
+        match line.split_whitespace().collect::<Vec<_>>()[..] {
+            [] => {}
+            [first, ..] if first.starts_with('#') => {}
+            ["window", earliest, latest] if window.is_none() => {
+                let time = |word: &str| word.parse().map_err(|_| bad_line());
+                window = Some(Window { earliest: time(earliest)?, latest: time(latest)? });
+            }
+            ["module", name, deadline, delay] => {
+                let ms = |word: &str| word.parse::<u32>().map_err(|_| bad_line());
+                let deadline = stet::Micros(i64::from(ms(deadline)?) * 1000);
+                let delay = Duration::from_millis(ms(delay)?.into());
+                modules.push(Module { name: name.into(), deadline });
+                simulated.push(SimulatedModule { name: name.into(), delay, reply: String::new() });
+            }
+            ["window" | "module", ..] => return Err(bad_line().into()),
+            _ => simulated.last_mut().ok_or_else(bad_line)?.reply.extend([line, "\n"]),
+        }
+    }
+    let window = window.ok_or("the file has no window line")?;
+    Ok((window, modules, SimulatedVehicle { modules: simulated }))
+}
+
+fn write_report(out: &mut impl Write, report: &Report) -> io::Result<()> {
+    let verdict = match report.verdict {
+        Verdict::Clean => "clean",
+        Verdict::Rollback => "rollback",
+        Verdict::Inconclusive => "inconclusive",
+    };
+    writeln!(out, "verdict: {verdict}")?;
+    for finding in &report.findings {
+        writeln!(out, "suspect: {}, then {}", show(&finding.earlier), show(&finding.later))?;
+    }
+    for log in &report.answered {
+        writeln!(out, "answered: {} (records: {})", log.module, log.records.len())?;
+    }
+    for silent in &report.unanswered {
+        let reason = match silent.reason {
+            Reason::TimedOut => "timed out",
+            Reason::Malformed => "malformed reply",
+            Reason::Unreachable => "unreachable",
+        };
+        writeln!(out, "no answer: {} ({reason})", silent.module)?;
+    }
+    Ok(())
+}
+
+fn show(Reading { module, record }: &Reading) -> String {
+    let (km, tenths) = (record.mileage / 10, record.mileage % 10);
+    format!("{module} {km}.{tenths} km at {}", record.timestamp)
+}

@@ -1,0 +1,78 @@
+//! Runs the built `inspector`.
+use std::fmt::Write;
+use std::fs;
+use std::process::Command;
+
+/// Returns the exit code, the standard output and the standard error.
+fn run(path: &str) -> (i32, String, String) {
+    let output = Command::new(env!("CARGO_BIN_EXE_inspector")).arg(path).output().unwrap();
+    let text = |bytes| String::from_utf8(bytes).unwrap();
+    (output.status.code().unwrap(), text(output.stdout), text(output.stderr))
+}
+
+fn run_on(name: &str, contents: &str) -> (i32, String, String) {
+    let path = format!("{}/{name}.txt", env!("CARGO_TARGET_TMPDIR"));
+    fs::write(&path, contents).unwrap();
+    run(&path)
+}
+
+#[test]
+fn a_vehicle_that_was_wound_back() {
+    let expected = "\
+verdict: rollback
+suspect: cluster 118045.0 km at 1704067200, then cluster 90512.7 km at 1751328000
+suspect: engine 143187.6 km at 1735689600, then cluster 90512.7 km at 1751328000
+answered: cluster (records: 3)
+answered: engine (records: 2)
+no answer: body (timed out)
+";
+    assert_eq!(run("vehicles/wound-back.txt"), (1, expected.into(), "".into()));
+}
+
+#[test]
+fn an_honest_vehicle() {
+    let expected = "\
+verdict: clean
+answered: cluster (records: 2)
+answered: engine (records: 2)
+no answer: airbag (malformed reply)
+";
+    assert_eq!(run("vehicles/honest.txt"), (0, expected.into(), "".into()));
+}
+
+#[test]
+fn a_vehicle_with_one_module() {
+    let expected = "verdict: inconclusive\nanswered: a (records: 1)\n";
+    assert_eq!(run_on("one", "window 0 9\nmodule a 60000 0\n1 1"), (2, expected.into(), "".into()));
+}
+
+#[test]
+fn a_bad_file_gets_no_verdict() {
+    for (contents, message) in [
+        ("", "the file has no window line"),
+        ("window 0 9\n1 1", "can't understand line 2"),
+        ("window 0 9\nmodule a 5", "can't understand line 2"),
+        ("window 0 9\nmodule a -5 0", "can't understand line 2"),
+        ("window 0 9\nmodule a 5 0\nmodule a 5 0", "the module a is listed twice"),
+    ] {
+        assert_eq!(run_on("bad", contents), (3, "".into(), format!("inspector: {message}\n")));
+    }
+}
+
+/// Each record in the second half contradicts each in the first, which makes 22 billion pairs.
+#[test]
+fn long_logs_give_a_report_that_grows_only_with_their_length() {
+    const RECORDS: i64 = 100_000;
+    let mut file = format!("window 0 {RECORDS}\n");
+    for name in ["cluster", "engine", "body"] {
+        writeln!(file, "module {name} 60000 0").unwrap();
+        for time in (0..RECORDS).rev() {
+            let mileage = if time < RECORDS / 2 { 1_000_000 + time } else { time };
+            writeln!(file, "{time} {mileage}").unwrap();
+        }
+    }
+
+    let (code, output, _) = run_on("long", &file);
+    let suspects = output.lines().filter(|line| line.starts_with("suspect")).count();
+    assert_eq!((code, suspects), (1, 3 * 3 * 50_000));
+}
