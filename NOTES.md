@@ -18,3 +18,6 @@
 - Two records with the same timestamp never contradict, since neither is later.
 - Two records from the same module can contradict, and get the same tolerance.
 - A log may come in any order. Only its timestamps say which record is later.
+- A deadline only interrupts a wait. If the caller's `Bus` blocks past it and then returns a log, that log is used.
+- The modules are reported in the order they were listed, and their names are compared exactly.
+- Asking no modules gives an inconclusive report.

@@ -1,2 +1,80 @@
 # Odometer rollback detector
-A library for Rust diagnostic tools. It asks a vehicle's modules for their mileage logs, all at once, and reports the records that show less distance than an earlier one.
+A library for Rust diagnostic tools. It asks a vehicle's modules for their mileage logs, all at once and each with its own deadline, and looks for a later record that shows less distance than an earlier one. Mileage is in tenths of a kilometer, and timestamps are in seconds since 1970.
+
+The report has the suspect pairs, the modules that answered with their logs, the modules that didn't with the reason, and a verdict:
+
+| Verdict | When |
+|-|-|
+| `Rollback` | A later record is lower than an earlier one by more than the tolerance. |
+| `Clean` | No records contradict, and at least two modules sent some. |
+| `Inconclusive` | No records contradict, but fewer than two modules sent any. |
+
+A record that reads too low is listed once for each module that contradicts it, beside that module's highest earlier record. NOTES.md explains this and the other choices that the spec left open.
+
+## Try it
+    stet release odometer.stet --lib rust -o dist/rust
+    cargo run --quiet --manifest-path hosts/rust/Cargo.toml -- hosts/rust/vehicles/wound-back.txt
+
+That inspects a simulated vehicle, whose file format is at the top of hosts/rust/src/main.rs. It prints:
+
+    verdict: rollback
+    suspect: cluster 118045.0 km at 1704067200, then cluster 90512.7 km at 1751328000
+    suspect: engine 143187.6 km at 1735689600, then cluster 90512.7 km at 1751328000
+    answered: cluster (records: 3)
+    answered: engine (records: 2)
+    no answer: body (timed out)
+
+It exits with 0 for clean, 1 for rollback, 2 for inconclusive and 3 for an error.
+
+## Call it from Rust
+Add `stet_odometer = { path = "dist/rust" }` to your dependencies, and implement `Bus` over your adapter. `inspect` is async, and runs on any executor.
+
+```rust
+use stet_odometer::*;
+
+struct Adapter;
+
+impl Bus for Adapter {
+    async fn read_log(&self, module: String, _: Window) -> Result<BusReadLog, stet::BoxError> {
+        let log = |timestamp, mileage| BusReadLog::Records(vec![Record { timestamp, mileage }]);
+        Ok(match module.as_str() {
+            "engine" => log(1_735_689_600, 1_431_876),
+            "cluster" => log(1_751_328_000, 905_127),
+            _ => BusReadLog::Unreachable,
+        })
+    }
+}
+
+fn main() -> Result<(), Box<dyn std::error::Error>> {
+    let modules = ["cluster", "engine", "body"]
+        .map(|name| Module { name: name.into(), deadline: stet::Micros(500_000) });
+    // From the day the vehicle was built until now, with some room for a clock that runs fast.
+    let now = std::time::UNIX_EPOCH.elapsed()?.as_secs() as i64;
+    let plausible = Window { earliest: 1_577_836_800, latest: now + 86_400 };
+
+    let report = stet::block_on(inspect(&modules, &plausible, DEFAULT_TOLERANCE, &Adapter))?;
+    println!("{:?}", report.verdict); // Rollback
+    Ok(())
+}
+```
+
+- Return `Malformed` for a reply that you can't decode, and `Unreachable` for a module that you can't reach. An `Err` ends the whole inspection with no report.
+- Don't block in `read_log`. A deadline works by dropping its future, so blocking holds up every module.
+- A module that's listed twice, a deadline that isn't positive, a window that ends before it begins and a negative tolerance are refused.
+
+Three logs of a million records each take under a second and 300 MB if they're clean. If half of those records read too low, the 4.5 million findings take about 4 s and 1.3 GB.
+
+## What's proved
+For every report that `inspect` returns, whatever the modules send:
+- Each module that you listed is in it exactly once, as having answered or not.
+- No finding names a module that's listed as not having answered.
+- Each log in it is exactly one that your `Bus` returned for that module.
+- Each finding cites two records from those logs, and the later one is lower by more than the tolerance.
+- If any two records in those logs contradict, a finding names both modules, cites the later record, and shows at least as large a drop.
+- The verdict is the one that the table above gives for those logs.
+
+It's also proved that a list of modules is refused for a duplicate exactly when it has one, and that the library's own code never panics.
+
+**Checked on every reply:** no mileage is negative, and every timestamp is inside the window. A reply that fails is listed as malformed, and it's proved that no such record gets into the report.
+
+**Only tested:** that the modules are asked at once, that each gets its own deadline, that a good log that comes in time is used and a late one isn't, the reason that's given for a missing answer, and that only a canceled call fails as canceled. The Rust caller is only tested too, by test/hosts.sh.
