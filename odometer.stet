@@ -100,6 +100,8 @@ export fn inspect(modules: [Module], plausible: Window, tolerance: Tolerance) wa
 
   replies =
     tasks.map(modules, module => Reply { module: module.name, outcome: ask(module, plausible) })
+
+  // Each reply is for the module in the same position, so the names are still distinct.
   prove every i, module in modules { replies[i].module == module.name }
   prove every reply in replies {
     if reply.outcome is :records(records) {

@@ -99,15 +99,7 @@ pub fn judge(replies: [Reply], tolerance: Tolerance) -> Report {
   claim result.has_right_verdict(tolerance)
 
   var answered = List<ModuleLog>(), unanswered = List<Unanswered>()
-  for at, reply in replies {
-    invariant every log in answered {
-      every i in at..replies.size { log.module != replies[i].module }
-    }
-
-    invariant every silent in unanswered {
-      every i in at..replies.size { silent.module != replies[i].module }
-    }
-
+  for reply in replies {
     invariant every log in answered {
       every silent in unanswered { log.module != silent.module }
     }

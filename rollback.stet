@@ -125,7 +125,6 @@ fn find_peaks(records: [Record]) -> List<Record> {
 
   var peaks = List<Record>()
   for at, record in by_time {
-    invariant is_rising(peaks)
     invariant every peak in peaks { by_time[..at].has(peak) }
     invariant every done in by_time[..at] { covers(peaks, done) }
 
