@@ -73,6 +73,28 @@ spec fn accounts_for(found: Report, modules: [Module]) -> Bool {
   }
 }
 
+// What the bus answered for one module. It's :cut_short if a deadline or a cancel ended the wait.
+type Heard = tasks.Within<Bus.read_log>
+
+// What the report has to say of a module.
+spec fn outcome_of(heard: Heard) -> Outcome {
+  match heard {
+    :whole(:records(records)) => :records(records)
+    :whole(:unreachable) => :missing(:unreachable)
+    :whole(:malformed) => :missing(:malformed)
+    :whole(:timed_out | :canceled) | :cut_short(_) => :missing(:timed_out)
+  }
+}
+
+// Both logs came in time, and a record in `second` is later than one in `first`, and too low.
+spec fn shows_drop(first: Heard, second: Heard, tolerance: Int) -> Bool {
+  first is :whole(:records(firsts)) and second is :whole(:records(seconds)) and any a in firsts {
+    any b in seconds {
+      b.timestamp > a.timestamp and b.mileage + tolerance < a.mileage
+    }
+  }
+}
+
 // Asks all the modules at once, and compares the logs of those that answer in time. It returns when
 // each has answered or passed its own deadline.
 export fn inspect(modules: [Module], plausible: Window, tolerance: Tolerance) waits -> Report
@@ -96,6 +118,20 @@ export fn inspect(modules: [Module], plausible: Window, tolerance: Tolerance) wa
     }
   }
 
+  // Each answer that came in time is in the report as it came, and any other module timed out.
+  claim if succeeds {
+    every read_by_deadline(module, _) returned heard {
+      result.lists(Reply { module: module.name, outcome: outcome_of(heard) })
+    }
+  }
+
+  // **No rollback is missed.** The buyer is told of any drop between records that came in time.
+  claim if succeeds and result.verdict != :rollback {
+    every read_by_deadline(_, _) returned first {
+      every read_by_deadline(_, _) returned second { not shows_drop(first, second, tolerance) }
+    }
+  }
+
   if find_duplicate(modules) is some(name) { fail :duplicate_module(name) }
 
   replies =
@@ -109,6 +145,12 @@ export fn inspect(modules: [Module], plausible: Window, tolerance: Tolerance) wa
         and any Bus.read_log(name, _) returned answer {
           name == reply.module and answer is :records(sent) and sent == records
         }
+    }
+  }
+
+  prove every read_by_deadline(module, _) returned heard {
+    any reply in replies {
+      reply.module == module.name and reply.outcome == outcome_of(heard)
     }
   }
 
@@ -134,9 +176,12 @@ fn ask(module: Module, plausible: Window) -> Outcome {
     }
   }
 
+  claim every read_by_deadline(asked, _) returned heard {
+    asked == module and result == outcome_of(heard)
+  }
+
   // What a provider returns after it's interrupted may be only part of the log.
-  :whole(answer) = tasks.within(module.deadline, () => Bus.read_log(module.name, plausible))
-    else return :missing(:timed_out)
+  :whole(answer) = read_by_deadline(module, plausible) else return :missing(:timed_out)
 
   match answer {
     :records(records) => :records(records)
@@ -144,4 +189,14 @@ fn ask(module: Module, plausible: Window) -> Outcome {
     :malformed => :missing(:malformed)
     :timed_out | :canceled => :missing(:timed_out)
   }
+}
+
+// This is a function of its own because a claim can't ask what `tasks.within` returned. No proof
+// checks the choice between :whole and :cut_short, so put nothing else in it.
+fn read_by_deadline(module: Module, plausible: Window) -> Heard {
+  claim any Bus.read_log(name, _) returned answer {
+    name == module.name and (result == :whole(answer) or result == :cut_short(answer))
+  }
+
+  tasks.within(module.deadline, () => Bus.read_log(module.name, plausible))
 }

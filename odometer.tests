@@ -46,6 +46,26 @@ test "a finding cites what the modules sent" {
   ]
 }
 
+test "an empty log is an answer" {
+  found = inspect_fakes([FakeModule { name: "body", delay: 10ms, records: [] }])
+  expect found.answered == [rollback.ModuleLog { module: "body", records: [] }]
+  expect found.unanswered.is_empty() and found.verdict == :inconclusive
+}
+
+test "a log whose mileage falls is used as it came" {
+  // The first was wound back. The second is honest, and has its newest record first.
+  (first, second, verdict) =
+    each<(Int, Int, report.Verdict)>((1400, 1500, :rollback), (1500, 1400, :clean))
+  records = [Record { timestamp: first, mileage: 900 }, Record { timestamp: second, mileage: 100 }]
+  found = inspect_fakes([
+    FakeModule { name: "cluster", delay: 10ms, records },
+    fake("engine", 10ms, 1000, 0),
+  ])
+
+  expect found.verdict == verdict and found.unanswered.is_empty()
+  expect found.answered[0].records == records
+}
+
 test "the modules are asked at once" {
   sim.set_max_delay(0ms)
   start = Clock.monotonic()
@@ -77,6 +97,7 @@ test "a module that gives no log is listed with the reason" {
     (:malformed, :malformed),
     (:unreachable, :unreachable),
     (:timed_out, :timed_out),
+    (:canceled, :timed_out),
   )
 
   Bus.read_log.answer_next(answer)
