@@ -1,5 +1,6 @@
 // Asks a vehicle's modules for their mileage logs, and reports whether the odometer was wound back.
 
+import cost
 import tasks
 
 import ./report { Outcome, Reply, Report }
@@ -7,6 +8,9 @@ import ./rollback { Record, Tolerance }
 
 // Whatever a module sends, the inspection has to end in a report.
 must not panic
+
+// The vehicle is never asked without a deadline.
+claim never uses Bus except [read_by_deadline]
 
 // How long a module has to answer, counted from when it's asked.
 pub type Deadline = Duration where it > 0s, "a deadline has to be more than zero"
@@ -118,6 +122,19 @@ export fn inspect(modules: [Module], plausible: Window, tolerance: Tolerance) wa
     }
   }
 
+  // Each module is asked just once, since there are only as many calls as names.
+  claim if succeeds {
+    Bus.read_log.calls.size == modules.size
+      and every module in modules { Bus.read_log(module.name, plausible) called }
+  }
+
+  claim if succeeds {
+    every module in modules { read_by_deadline(module) called }
+  }
+
+  claim if not have_distinct_names(modules) { Bus.read_log never called }
+  claim before read_by_deadline(module, window) { modules.has(module) and window == plausible }
+
   // Each answer that came in time is in the report as it came, and any other module timed out.
   claim if succeeds {
     every read_by_deadline(module, _) returned heard {
@@ -180,6 +197,8 @@ fn ask(module: Module, plausible: Window) -> Outcome {
     asked == module and result == outcome_of(heard)
   }
 
+  claim cost.wait_time() <= module.deadline
+
   // What a provider returns after it's interrupted may be only part of the log.
   :whole(answer) = read_by_deadline(module, plausible) else return :missing(:timed_out)
 
@@ -197,6 +216,8 @@ fn read_by_deadline(module: Module, plausible: Window) -> Heard {
   claim any Bus.read_log(name, _) returned answer {
     name == module.name and (result == :whole(answer) or result == :cut_short(answer))
   }
+
+  claim cost.wait_time() <= module.deadline
 
   tasks.within(module.deadline, () => Bus.read_log(module.name, plausible))
 }

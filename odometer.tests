@@ -104,6 +104,21 @@ test "a module that gives no log is listed with the reason" {
   found = inspect([Module { name: "body", deadline: 1s }], window, default_tolerance)
   expect found.verdict == :inconclusive
   expect found.unanswered == [Unanswered { module: "body", reason }]
+  expect Bus.read_log.calls.size == 1
+}
+
+test "each module is asked just once, however it answers"
+    with Bus = FakeVehicle {
+      modules: [
+        fake("cluster", 10ms, 1500, 100),
+        fake("body", 1h, 1900, 0),
+        FakeModule { name: "brakes", delay: 10ms, records: [] },
+      ],
+    } {
+  names: List<Text> = ["body", "brakes", "cluster", "trailer"]
+  _ = inspect(names.map(name => Module { name, deadline: 1s }), window, default_tolerance)
+  expect Bus.read_log.calls.map(call => call.args.module).sorted() == names
+  expect Bus.read_log.calls.all(call => call.args.plausible == window)
 }
 
 test "a vehicle with no modules is inconclusive" {
