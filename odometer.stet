@@ -104,6 +104,10 @@ spec fn shows_drop(first: Heard, second: Heard, tolerance: Int) -> Bool {
 export fn inspect(modules: [Module], plausible: Window, tolerance: Tolerance) waits -> Report
     fails Problem {
   claim (fails :duplicate_module(_)) == not have_distinct_names(modules)
+
+  // Nothing that a module does can cost the caller the report.
+  claim (fails :canceled) == (is_called_off returned true)
+
   claim if succeeds {
     accounts_for(result, modules)
       and result.spares_the_silent()
@@ -171,9 +175,12 @@ export fn inspect(modules: [Module], plausible: Window, tolerance: Tolerance) wa
     }
   }
 
-  if tasks.is_canceled() { fail :canceled }
+  if is_called_off() { fail :canceled }
   report.judge(replies, tolerance)
 }
+
+// This is a function of its own because a claim can't ask what `tasks.is_canceled` returned.
+fn is_called_off() -> Bool { tasks.is_canceled() }
 
 fn find_duplicate(modules: [Module]) -> Text? {
   claim (result is none) == have_distinct_names(modules)

@@ -140,6 +140,18 @@ test "the caller's own deadline isn't blamed on a module" {
   expect tasks.limit_waits(500ms, () => inspect_fakes(fakes)) fails :canceled
 }
 
+test "a canceled inspection gives no report, and doesn't wait for the modules" {
+  sim.set_max_delay(0ms)
+  start = Clock.monotonic()
+  fakes = [fake("cluster", 10ms, 1400, 1), fake("body", 900ms, 1600, 3)]
+  expect tasks.cancel_when(
+    () => inspect_fakes(fakes),
+    () => { _ = tasks.sleep(100ms) },
+  ) fails :canceled
+  expect Clock.monotonic() - start == 100ms
+  expect "{Problem.canceled}" == "the inspection was canceled"
+}
+
 test "inspections that run at the same time don't mix, in any order of tasks" {
   honest = [
     fake("cluster", 10ms, 1500, 900),
