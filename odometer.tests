@@ -6,7 +6,7 @@ const window = Window { earliest: 1000, latest: 2000 }
 
 // A module of a fake vehicle, which answers after `delay`. If it's interrupted, it answers all the
 // same, so the library is what has to throw a late log away.
-data FakeModule { name: Text, delay: Duration, deadline: Deadline = 1s, records: List<Record> }
+data FakeModule { name: Text, delay: Duration, deadline: Deadline = 1s, answer: Bus.read_log }
 
 type FakeVehicle { modules: List<FakeModule> }
 
@@ -14,12 +14,12 @@ FakeVehicle is Bus {
   fn read_log(self, module: Str, _plausible: Window) -> Bus.read_log {
     fake = @modules.first_where(fake => fake.name == module) else return :unreachable
     _ = tasks.sleep(fake.delay)
-    :records(fake.records)
+    fake.answer
   }
 }
 
 fn fake(name: Str, delay: Duration, timestamp: Int, mileage: Int) -> FakeModule {
-  FakeModule { name, delay, records: [Record { timestamp, mileage }] }
+  FakeModule { name, delay, answer: :records([Record { timestamp, mileage }]) }
 }
 
 fn inspect_fakes(fakes: [FakeModule]) -> Report {
@@ -47,7 +47,7 @@ test "a finding cites what the modules sent" {
 }
 
 test "an empty log is an answer" {
-  found = inspect_fakes([FakeModule { name: "body", delay: 10ms, records: [] }])
+  found = inspect_fakes([FakeModule { name: "body", delay: 10ms, answer: :records([]) }])
   expect found.answered == [rollback.ModuleLog { module: "body", records: [] }]
   expect found.unanswered.is_empty() and found.verdict == :inconclusive
 }
@@ -58,7 +58,7 @@ test "a log whose mileage falls is used as it came" {
     each<(Int, Int, report.Verdict)>((1400, 1500, :rollback), (1500, 1400, :clean))
   records = [Record { timestamp: first, mileage: 900 }, Record { timestamp: second, mileage: 100 }]
   found = inspect_fakes([
-    FakeModule { name: "cluster", delay: 10ms, records },
+    FakeModule { name: "cluster", delay: 10ms, answer: :records(records) },
     fake("engine", 10ms, 1000, 0),
   ])
 
@@ -69,8 +69,8 @@ test "a log whose mileage falls is used as it came" {
 test "the modules are asked at once" {
   sim.set_max_delay(0ms)
   start = Clock.monotonic()
-  found = inspect_fakes(List.filled_by(50, i => fake("module {i}", 900ms, 1000 + i, i)))
-  expect found.verdict == :clean and found.answered.size == 50
+  found = inspect_fakes(List.filled_by(300, i => fake("module {i}", 900ms, 1000 + i, i)))
+  expect found.verdict == :clean and found.answered.size == 300
   expect Clock.monotonic() - start == 900ms
 }
 
@@ -112,13 +112,19 @@ test "each module is asked just once, however it answers"
       modules: [
         fake("cluster", 10ms, 1500, 100),
         fake("body", 1h, 1900, 0),
-        FakeModule { name: "brakes", delay: 10ms, records: [] },
+        FakeModule { name: "brakes", delay: 10ms, answer: :records([]) },
       ],
     } {
   names: List<Text> = ["body", "brakes", "cluster", "trailer"]
   _ = inspect(names.map(name => Module { name, deadline: 1s }), window, default_tolerance)
   expect Bus.read_log.calls.map(call => call.args.module).sorted() == names
   expect Bus.read_log.calls.all(call => call.args.plausible == window)
+}
+
+test "names are compared exactly" {
+  names: List<Text> = ["body", "Body", "body ", "bod", ""]
+  found = inspect_fakes(names.map(name => fake(name, 10ms, 1500, 100)))
+  expect names_that_answered(found) == names and found.verdict == :clean
 }
 
 test "a vehicle with no modules is inconclusive" {
@@ -189,4 +195,67 @@ test "whichever calls are lost or late, the verdict rests on the modules that an
         :clean
       }
   })
+}
+
+// With so few values, ties and drops of just the tolerance are common.
+type Small = Int where 0 <= it <= 7
+type Conduct = sends(List<(Small, Small)>) | garbles | is_absent
+data Plan { conduct: Conduct, delay: Small, deadline: Small }
+type Plans = List<Plan> where it.size <= 5
+
+// A delay is an even number of ticks and a deadline is an odd one, since either may win a tie. The
+// names fall, so that the order they're listed in isn't their sorted order.
+fn planned_fake(at: Int, plan: Plan, tick: Duration) -> FakeModule {
+  answer: Bus.read_log = match plan.conduct {
+    :sends(entries) => :records(entries.map(((time, tenths)) => {
+      Record { timestamp: window.earliest + time, mileage: tenths * 5 }
+    }))
+    :garbles => :malformed
+    :is_absent => :unreachable
+  }
+
+  FakeModule {
+    name: "module {9 - at}",
+    delay: tick * (2 * plan.delay),
+    deadline: tick * (2 * plan.deadline + 1),
+    answer,
+  }
+}
+
+test "the report and the time it takes are those of a plain model" (plans: Plans) {
+  sim.set_max_delay(0ms)
+  tick = each(1ms, 1h)
+  fakes = List.filled_by(plans.size, at => planned_fake(at, plans[at], tick))
+
+  var answered = List<rollback.ModuleLog>(), unanswered = List<Unanswered>(), longest = 0s
+  for fake in fakes {
+    module = fake.name
+    longest = max(longest, min(fake.delay, fake.deadline))
+    if fake.delay > fake.deadline {
+      unanswered.push(Unanswered { module, reason: :timed_out })
+    } else if fake.answer is :records(records) {
+      answered.push(rollback.ModuleLog { module, records })
+    } else {
+      reason: report.Reason = if fake.answer is :malformed { :malformed } else { :unreachable }
+      unanswered.push(Unanswered { module, reason })
+    }
+  }
+
+  records = answered.flat_map(log => log.records)
+  verdict: report.Verdict = if records.any(a => {
+    records.any(b => a.timestamp < b.timestamp and b.mileage < a.mileage - 10)
+  }) {
+    :rollback
+  } else if answered.count(log => log.records.size > 0) >= 2 {
+    :clean
+  } else {
+    :inconclusive
+  }
+
+  start = Clock.monotonic()
+  found = inspect_fakes(fakes)
+  expect found.answered == answered
+  expect found.unanswered == unanswered
+  expect found.verdict == verdict
+  expect Clock.monotonic() - start == longest
 }
