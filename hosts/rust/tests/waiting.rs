@@ -1,0 +1,214 @@
+//! Tests what happens to each `read_log` future: when it's made, and when it's dropped. Stet's
+//! simulated time can't show that, and a fake in Stet can't block.
+use std::future::{pending, poll_fn, Future};
+use std::sync::Mutex;
+use std::task::Poll;
+use std::thread;
+use std::time::{Duration, Instant};
+
+use stet_odometer::*;
+
+const WINDOW: Window = Window { earliest: 1000, latest: 2000 };
+/// Deadlines in milliseconds. Even a busy machine meets `SHORT` for a module that answers at once.
+const SHORT: i64 = 1_000;
+const LONG: i64 = 60_000;
+
+/// Each module does what its name says. The two that block have a log that was wound back.
+#[derive(Default)]
+struct WatchedBus {
+    asked: Mutex<Vec<String>>,
+    under_way: Mutex<Vec<String>>,
+}
+
+/// Lists a read as under way until its future ends or is dropped.
+struct Read<'a>(&'a WatchedBus, &'a str);
+
+impl Drop for Read<'_> {
+    fn drop(&mut self) {
+        self.0.under_way.lock().unwrap().retain(|name| name != self.1);
+    }
+}
+
+impl Bus for WatchedBus {
+    async fn read_log(&self, name: String, window: Window) -> Result<BusReadLog, stet::BoxError> {
+        assert_eq!(window, WINDOW);
+        self.asked.lock().unwrap().push(name.clone());
+        self.under_way.lock().unwrap().push(name.clone());
+        let _read = Read(self, &name);
+
+        let log = |timestamp, mileage| BusReadLog::Records(vec![Record { timestamp, mileage }]);
+        if name.starts_with("waits") {
+            wait_briefly().await;
+        }
+        Ok(match name.as_str() {
+            "answers" | "waits and answers" => log(1400, 900),
+            "blocks" | "waits and blocks" => {
+                thread::sleep(Duration::from_millis(SHORT as u64 + 200));
+                log(1500, 100)
+            }
+            "hangs" | "hangs too" => pending().await,
+            "sends nonsense" => log(1500, -1),
+            "says malformed" => BusReadLog::Malformed,
+            "says unreachable" => BusReadLog::Unreachable,
+            "says timed out" => BusReadLog::TimedOut,
+            "says canceled" => BusReadLog::Canceled,
+            "waits and fails" => return Err("the adapter is unplugged".into()),
+            _ => panic!("no module is named {name}"),
+        })
+    }
+}
+
+impl WatchedBus {
+    fn asked(&self) -> Vec<String> {
+        sorted(&self.asked)
+    }
+
+    fn under_way(&self) -> Vec<String> {
+        sorted(&self.under_way)
+    }
+
+    async fn inspect(&self, entries: &[(&str, i64)]) -> Result<Report, stet::Error<Problem>> {
+        let modules: Vec<_> = entries
+            .iter()
+            .map(|&(name, ms)| Module { name: name.into(), deadline: stet::Micros(ms * 1000) })
+            .collect();
+        inspect(&modules, &WINDOW, DEFAULT_TOLERANCE, self).await
+    }
+}
+
+fn sorted(names: &Mutex<Vec<String>>) -> Vec<String> {
+    let mut names = names.lock().unwrap().clone();
+    names.sort();
+    names
+}
+
+/// Is pending once, and asks to be polled again at once.
+async fn wait_briefly() {
+    let mut has_waited = false;
+    poll_fn(|context| {
+        if std::mem::replace(&mut has_waited, true) {
+            return Poll::Ready(());
+        }
+        context.waker().wake_by_ref();
+        Poll::Pending
+    })
+    .await
+}
+
+/// Runs `future` until `is_far_enough`, which has to come before it ends.
+fn run_until(future: &mut (impl Future + Unpin), is_far_enough: impl Fn() -> bool) {
+    stet::block_on(poll_fn(|context| {
+        assert!(std::pin::Pin::new(&mut *future).poll(context).is_pending(), "it ended first");
+        if is_far_enough() {
+            Poll::Ready(())
+        } else {
+            Poll::Pending
+        }
+    }))
+}
+
+fn reasons(report: &Report) -> Vec<(&str, Reason)> {
+    report.unanswered.iter().map(|silent| (silent.module.as_str(), silent.reason)).collect()
+}
+
+#[test]
+fn each_module_is_asked_once_and_listed_with_its_reason() {
+    let bus = WatchedBus::default();
+    let modules = [
+        ("answers", LONG),
+        ("hangs", SHORT),
+        ("says canceled", LONG),
+        ("says malformed", LONG),
+        ("says timed out", LONG),
+        ("says unreachable", LONG),
+        ("sends nonsense", LONG),
+        ("waits and answers", LONG),
+    ];
+    let report = stet::block_on(bus.inspect(&modules)).unwrap();
+    assert_eq!(bus.asked(), modules.map(|(name, _)| name));
+    assert_eq!(report.verdict, Verdict::Clean);
+    assert_eq!(
+        reasons(&report),
+        [
+            ("hangs", Reason::TimedOut),
+            ("says canceled", Reason::TimedOut),
+            ("says malformed", Reason::Malformed),
+            ("says timed out", Reason::TimedOut),
+            ("says unreachable", Reason::Unreachable),
+            ("sends nonsense", Reason::Malformed),
+        ]
+    );
+}
+
+#[test]
+fn a_read_is_dropped_at_its_own_deadline_while_the_others_go_on() {
+    let bus = WatchedBus::default();
+    let start = Instant::now();
+    let mut inspection = Box::pin(bus.inspect(&[("hangs", SHORT), ("hangs too", LONG)]));
+    run_until(&mut inspection, || bus.asked().len() == 2 && bus.under_way() == ["hangs too"]);
+    assert!((SHORT..LONG / 2).contains(&(start.elapsed().as_millis() as i64)));
+}
+
+#[test]
+fn a_log_from_a_bus_that_blocked_past_the_deadline_is_used() {
+    for blocker in ["blocks", "waits and blocks"] {
+        let bus = WatchedBus::default();
+        let report = stet::block_on(bus.inspect(&[(blocker, SHORT), ("answers", LONG)])).unwrap();
+        assert_eq!((report.verdict, reasons(&report)), (Verdict::Rollback, vec![]), "{blocker}");
+        assert_eq!(report.findings[0].later.module, blocker);
+    }
+}
+
+#[test]
+fn a_module_that_is_asked_after_a_block_still_gets_its_whole_deadline() {
+    let bus = WatchedBus::default();
+    let modules = [("blocks", LONG), ("waits and answers", SHORT)];
+    let report = stet::block_on(bus.inspect(&modules)).unwrap();
+    assert_eq!((report.verdict, reasons(&report)), (Verdict::Rollback, vec![]));
+}
+
+#[test]
+fn dropping_an_inspection_part_way_drops_its_reads_and_leaves_the_library_usable() {
+    let bus = WatchedBus::default();
+    let modules = [("hangs", LONG), ("hangs too", LONG), ("waits and answers", LONG)];
+    let mut inspection = Box::pin(bus.inspect(&modules));
+    run_until(&mut inspection, || {
+        bus.asked().len() == 3 && bus.under_way() == ["hangs", "hangs too"]
+    });
+
+    let start = Instant::now();
+    drop(inspection);
+    assert!(start.elapsed() < Duration::from_secs(30), "it waited for the deadlines");
+    assert_eq!(bus.under_way(), [""; 0]);
+    assert_eq!(bus.asked(), modules.map(|(name, _)| name));
+
+    // The log that the dropped call had got would make this one clean.
+    let report = stet::block_on(bus.inspect(&[("answers", LONG)])).unwrap();
+    assert_eq!((report.verdict, report.answered.len()), (Verdict::Inconclusive, 1));
+}
+
+#[test]
+fn dropping_one_inspection_leaves_another_on_the_same_thread_alone() {
+    let (dropped_bus, kept_bus) = (WatchedBus::default(), WatchedBus::default());
+    let mut dropped = Box::pin(dropped_bus.inspect(&[("hangs", LONG)]));
+    let mut kept = Box::pin(kept_bus.inspect(&[("answers", LONG), ("hangs", 3 * SHORT)]));
+    run_until(&mut dropped, || dropped_bus.under_way() == ["hangs"]);
+    run_until(&mut kept, || kept_bus.under_way() == ["hangs"]);
+
+    drop(dropped);
+    assert_eq!(dropped_bus.under_way(), [""; 0]);
+    assert_eq!(kept_bus.under_way(), ["hangs"]);
+    let report = stet::block_on(kept).unwrap();
+    assert_eq!((report.answered.len(), reasons(&report)), (1, vec![("hangs", Reason::TimedOut)]));
+}
+
+#[test]
+fn an_error_from_the_bus_drops_the_other_reads() {
+    let bus = WatchedBus::default();
+    let start = Instant::now();
+    let result = stet::block_on(bus.inspect(&[("hangs", LONG), ("waits and fails", LONG)]));
+    let Err(stet::Error::Call(error)) = result else { panic!("not ended: {result:?}") };
+    assert_eq!(error.cause.unwrap().to_string(), "the adapter is unplugged");
+    assert!(start.elapsed() < Duration::from_secs(30), "it waited for the deadlines");
+    assert_eq!(bus.under_way(), [""; 0]);
+}
