@@ -79,6 +79,39 @@ fn records_at_the_edges_of_what_is_plausible_are_accepted() {
     assert_eq!((report.verdict, report.unanswered), (Verdict::Clean, vec![]));
 }
 
+/// The proofs start from what the check on each reply lets through, so they'd all still hold if it
+/// refused a good log. This tries every log of up to three records on the edges of that check.
+#[test]
+fn a_reply_is_malformed_exactly_when_a_record_is_implausible() {
+    struct Sends<'a>(&'a [Record]);
+    impl Bus for Sends<'_> {
+        async fn read_log(&self, _: String, _: Window) -> Result<BusReadLog, stet::BoxError> {
+            Ok(BusReadLog::Records(self.0.to_vec()))
+        }
+    }
+
+    let record = |(timestamp, mileage)| Record { timestamp, mileage };
+    let good = [(1000, 0), (1000, i64::MAX), (1500, 900), (2000, 0), (2000, i64::MAX)].map(record);
+    let bad = [(999, 900), (2001, 900), (1500, -1)].map(record);
+    let mut logs = vec![vec![]];
+    for size in 0..3 {
+        for log in logs.clone().iter().filter(|log| log.len() == size) {
+            logs.extend(good.iter().chain(&bad).map(|next| [&log[..], &[next.clone()]].concat()));
+        }
+    }
+    assert_eq!(logs.len(), 1 + 8 + 64 + 512);
+
+    for records in logs {
+        let report = ask(&[module("body", 60_000)], &Sends(&records)).unwrap();
+        let expected = if records.iter().any(|record| bad.contains(record)) {
+            (vec![], vec![unanswered("body", Reason::Malformed)])
+        } else {
+            (vec![ModuleLog { module: "body".into(), records: records.clone() }], vec![])
+        };
+        assert_eq!((report.answered, report.unanswered), expected, "{records:?}");
+    }
+}
+
 #[test]
 fn each_module_has_its_own_deadline() {
     let vehicle = vehicle(&[
@@ -134,6 +167,7 @@ fn a_callers_mistakes_are_refused() {
     let backward = Window { earliest: 2000, latest: 1999 };
     for result in [
         ask(&[module("body", 0)], &bus),
+        ask(&[Module { name: "body".into(), deadline: stet::Micros(i64::MAX) }], &bus),
         stet::block_on(inspect(&[], &backward, 10, &bus)),
         stet::block_on(inspect(&[], &WINDOW, -1, &bus)),
     ] {
