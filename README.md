@@ -59,7 +59,8 @@ fn main() -> Result<(), Box<dyn std::error::Error>> {
 ```
 
 - Return `Malformed` for a reply that you can't decode, and `Unreachable` for a module that you can't reach. An `Err` ends the whole inspection with no report.
-- Don't block in `read_log`. A deadline works by dropping its future, so blocking holds up every module.
+- Don't block in `read_log`. A deadline works by dropping its future, so blocking holds up every module, and one whose deadline passes meanwhile is listed as timed out.
+- Dropping the inspection's future cancels it, and drops the reads that are under way.
 - A module that's listed twice, a deadline that isn't positive, a window that ends before it begins and a negative tolerance are refused.
 
 Three logs of a million records each take under a second and 300 MB if they're clean. If half of those records read too low, the 4.5 million findings take about 4 s and 1.3 GB.
