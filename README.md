@@ -67,15 +67,27 @@ Three logs of a million records each take under a second and 300 MB if they're c
 
 ## What's proved
 For every report that `inspect` returns, whatever the modules send:
-- Each module that you listed is in it exactly once, as having answered or not.
+- Each module that you listed was asked exactly once, with your window, and is in the report exactly once, as having answered or not.
+- Each log that came in time and passed the check below is in it, exactly as your `Bus` returned it for that module. No other log is.
+- Each other module has the right reason: malformed or unreachable if that was its answer in time, and otherwise timed out.
 - No finding names a module that's listed as not having answered.
-- Each log in it is exactly one that your `Bus` returned for that module.
 - Each finding cites two records from those logs, and the later one is lower by more than the tolerance.
 - If any two records in those logs contradict, a finding names both modules, cites the later record, and shows at least as large a drop.
-- The verdict is the one that the table above gives for those logs.
+- The verdict is the one that the table above gives for those logs. So a drop between two of their records is always a rollback.
 
-It's also proved that a list of modules is refused for a duplicate exactly when it has one, and that the library's own code never panics.
+It's also proved that:
+- The library waits for a module no longer than that module's deadline, if your `Bus` doesn't block.
+- A list of modules is refused for a duplicate exactly when it has one, and then none is asked.
+- Its only other failure is `Canceled`, and that comes only when Stet's runtime says that the call was canceled. An `Err` or a panic from your `Bus` ends the call from outside, where no proof reaches.
+- The library's own code never panics.
 
-**Checked on every reply:** no mileage is negative, and every timestamp is inside the window. A reply that fails is listed as malformed, and it's proved that no such record gets into the report.
+**Where the proofs stop.** "In time" means that Stet's `tasks.within` didn't report the wait as interrupted. A claim can't name that function or `tasks.is_canceled`, so each is wrapped in a function of one line, `read_by_deadline` and `is_called_off`. It's only tested that those two pass on what the runtime says, and that no module is cut off before its deadline. The proofs also assume Stet's standard library, its model of waits and its Rust binding, and that your `Bus` doesn't call `inspect` itself.
 
-**Only tested:** that the modules are asked at once, that each gets its own deadline, that a good log that comes in time is used and a late one isn't, the reason that's given for a missing answer, and that only a canceled call fails as canceled. The Rust caller is only tested too, by test/hosts.sh.
+**Checked on every call:** the deadlines, the window and the tolerance that you pass.
+
+**Checked on every reply:** no mileage is negative, and every timestamp is inside the window. A reply that fails is listed as malformed, and it's proved that no such record gets into the report. It's only tested that this check refuses no good log.
+
+**Only tested:**
+- That the modules are asked at once, so that the call waits only as long as the slowest one, and that they're reported in the order you listed them. Generated vehicles are compared with a plain model for these.
+- That a record that reads too low is listed no more than once for each module that contradicts it.
+- From Rust, by test/hosts.sh: a `Bus` that blocks or returns an `Err`, a read that's dropped at its deadline, an inspection that's dropped part way, inspections on several threads, and the command in hosts/rust.

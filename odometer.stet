@@ -105,7 +105,7 @@ export fn inspect(modules: [Module], plausible: Window, tolerance: Tolerance) wa
     fails Problem {
   claim (fails :duplicate_module(_)) == not have_distinct_names(modules)
 
-  // Nothing that a module does can cost the caller the report.
+  // A module's silence or nonsense never makes the call fail.
   claim (fails :canceled) == (is_called_off returned true)
 
   claim if succeeds {
@@ -132,12 +132,13 @@ export fn inspect(modules: [Module], plausible: Window, tolerance: Tolerance) wa
       and every module in modules { Bus.read_log(module.name, plausible) called }
   }
 
+  claim if not have_distinct_names(modules) { Bus.read_log never called }
+
+  // Each is asked with the deadline that the caller gave it, and the claims below cover them all.
+  claim before read_by_deadline(module, window) { modules.has(module) and window == plausible }
   claim if succeeds {
     every module in modules { read_by_deadline(module) called }
   }
-
-  claim if not have_distinct_names(modules) { Bus.read_log never called }
-  claim before read_by_deadline(module, window) { modules.has(module) and window == plausible }
 
   // Each answer that came in time is in the report as it came, and any other module timed out.
   claim if succeeds {
