@@ -76,12 +76,11 @@ For every report that `inspect` returns, whatever the modules send:
 - The verdict is the one that the table above gives for those logs. So a drop between two of their records is always a rollback.
 
 It's also proved that:
-- The library waits for a module no longer than that module's deadline, if your `Bus` doesn't block.
 - A list of modules is refused for a duplicate exactly when it has one, and then none is asked.
 - Its only other failure is `Canceled`, and that comes only when Stet's runtime says that the call was canceled. An `Err` or a panic from your `Bus` ends the call from outside, where no proof reaches.
 - The library's own code never panics.
 
-**Where the proofs stop.** "In time" means that Stet's `tasks.within` didn't report the wait as interrupted. A claim can't name that function or `tasks.is_canceled`, so each is wrapped in a function of one line, `read_by_deadline` and `is_called_off`. It's only tested that those two pass on what the runtime says, and that no module is cut off before its deadline. The proofs also assume Stet's standard library, its model of waits and its Rust binding, and that your `Bus` doesn't call `inspect` itself.
+**Where the proofs stop.** "In time" means that Stet's `tasks.within` didn't report the wait as interrupted. A claim can't name that function or `tasks.is_canceled`, so each is wrapped in a function of one line, `read_by_deadline` and `is_called_off`. It's only tested that those two pass on what the runtime says, and that each module is cut off at its own deadline, no sooner and no later. The proofs also assume Stet's standard library and its Rust binding, and that your `Bus` doesn't call `inspect` itself.
 
 **Checked on every call:** the deadlines, the window and the tolerance that you pass.
 

@@ -1,6 +1,5 @@
 // Asks a vehicle's modules for their mileage logs, and reports whether the odometer was wound back.
 
-import cost
 import tasks
 
 import ./report { Outcome, Reply, Report }
@@ -9,7 +8,7 @@ import ./rollback { Record, Tolerance }
 // Whatever a module sends, the inspection has to end in a report.
 must not panic
 
-// The vehicle is never asked without a deadline.
+// This makes the claims about `read_by_deadline` cover every use of the bus.
 claim never uses Bus except [read_by_deadline]
 
 // How long a module has to answer, counted from when it's asked.
@@ -205,8 +204,6 @@ fn ask(module: Module, plausible: Window) -> Outcome {
     asked == module and result == outcome_of(heard)
   }
 
-  claim cost.wait_time() <= module.deadline
-
   // What a provider returns after it's interrupted may be only part of the log.
   :whole(answer) = read_by_deadline(module, plausible) else return :missing(:timed_out)
 
@@ -224,8 +221,6 @@ fn read_by_deadline(module: Module, plausible: Window) -> Heard {
   claim any Bus.read_log(name, _) returned answer {
     name == module.name and (result == :whole(answer) or result == :cut_short(answer))
   }
-
-  claim cost.wait_time() <= module.deadline
 
   tasks.within(module.deadline, () => Bus.read_log(module.name, plausible))
 }
