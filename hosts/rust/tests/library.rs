@@ -1,5 +1,7 @@
 //! Tests the library across the real binding, with real time. Only here can a module break the
 //! check on its records, since a fake in Stet has to keep it.
+use std::mem::take;
+use std::sync::Mutex;
 use std::thread;
 use std::time::{Duration, Instant};
 
@@ -133,6 +135,44 @@ fn each_module_has_its_own_deadline() {
         report.unanswered,
         [unanswered("body", Reason::TimedOut), unanswered("trailer", Reason::Unreachable)]
     );
+}
+
+/// The cluster answers in time, while the library is still taking in the radio's reply.
+#[test]
+fn a_flood_of_nonsense_from_one_module_hides_no_rollback() {
+    struct Flooded {
+        vehicle: SimulatedVehicle,
+        flood: Mutex<Vec<Record>>,
+    }
+    impl Bus for Flooded {
+        async fn read_log(&self, name: String, at: Window) -> Result<BusReadLog, stet::BoxError> {
+            let is_radio = name == "radio";
+            let answer = self.vehicle.read_log(name, at).await?;
+            Ok(if is_radio {
+                BusReadLog::Records(take(&mut self.flood.lock().unwrap()))
+            } else {
+                answer
+            })
+        }
+    }
+
+    let mut flood = vec![Record { timestamp: 1000, mileage: 0 }; 10_000_000];
+    flood.push(Record { timestamp: 1000, mileage: -1 });
+    let vehicle = vehicle(&[
+        ("cluster", 20, "1900 1"),
+        ("engine", 0, "1400 900"),
+        ("body", 0, "1500 950"),
+        ("radio", 5, ""),
+    ]);
+    let modules = [
+        module("cluster", 100),
+        module("engine", 60_000),
+        module("body", 60_000),
+        module("radio", 60_000),
+    ];
+    let report = ask(&modules, &Flooded { vehicle, flood: flood.into() }).unwrap();
+    assert_eq!(report.verdict, Verdict::Rollback);
+    assert_eq!(report.unanswered, [unanswered("radio", Reason::Malformed)]);
 }
 
 #[test]

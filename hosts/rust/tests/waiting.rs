@@ -167,14 +167,12 @@ fn a_module_that_is_asked_after_a_block_still_gets_its_whole_deadline() {
     assert_eq!((report.verdict, reasons(&report)), (Verdict::Rollback, vec![]));
 }
 
-/// Its answer was there to be had, and would have shown the rollback. NOTES.md asks about this.
 #[test]
-fn a_module_whose_deadline_passes_during_a_block_has_timed_out() {
+fn an_answer_that_was_ready_during_a_block_is_used() {
     let bus = WatchedBus::default();
     let modules = [("waits and answers", SHORT), ("blocks", LONG)];
     let report = stet::block_on(bus.inspect(&modules)).unwrap();
-    assert_eq!(reasons(&report), [("waits and answers", Reason::TimedOut)]);
-    assert_eq!((report.verdict, report.findings), (Verdict::Inconclusive, vec![]));
+    assert_eq!((report.verdict, reasons(&report)), (Verdict::Rollback, vec![]));
 }
 
 #[test]
