@@ -1,7 +1,7 @@
 # Notes
 
 ## Open questions
-- **Should an answer count if it was ready while the thread was busy?** An inspection runs on the caller's thread. If that's held until a module's deadline has passed, the module is listed as timed out, even if its answer was waiting, and a rollback that only it shows is missed. A `Bus` that blocks does that. So can taking in another module's huge log, at about 20 ms for a million records, which falls short of rule 6 if deadlines are that tight. The library can't tell when such an answer came, so it doesn't use it.
+- **What should a deadline mean while the thread is busy?** An inspection runs on the caller's thread, which a `Bus` that blocks, a huge log (about 20 ms for a million records) or the caller's other work can hold past a deadline. The library can't tell when an answer came during that time, so it uses any that's waiting once the thread is free. So a module that really answered late can be listed as having answered, and be named in a finding. Throwing those answers away would let one module hide a rollback that another had shown in time. The held time still counts against a read that needs the thread for more exchanges with its module. That read can time out, which falls short of rule 6.
 - **Does an empty log count toward a clean verdict?** SPEC.md says that clean needs two modules that answered, but not that two are enough. A wiped log confirms nothing, so here it takes two modules that each sent at least one record. A module with an empty log is still listed as having answered.
 - **Should the report list every contradicting pair?** One rollback in ten years of daily records makes millions of them. So each record that reads too low is reported once for each module that contradicts it, beside that module's highest earlier reading. The report has the whole logs too.
 - **What is a plausible timestamp?** Here it's one inside a window that the caller gives, such as from the day the vehicle was built until now. One record outside it makes the module's whole reply malformed. So a module with a bad clock gives no evidence, and the vehicle can be clean on the word of two others.
@@ -19,7 +19,7 @@
 - Two records with the same timestamp never contradict, since neither is later.
 - Two records from the same module can contradict, and get the same tolerance.
 - A log may come in any order. Only its timestamps say which record is later.
-- A deadline only interrupts a wait. If the caller's `Bus` blocks past it and then returns a log, that log is used.
+- A deadline only interrupts a wait. If the caller's `Bus` blocks past it and then returns a log, that log is used. So is one that's waiting when a held thread comes free.
 - Each module is asked once, and never again after a bad answer or none.
 - A `Bus` that answers `TimedOut` or `Canceled` has that module listed as timed out, and the inspection goes on.
 - A deadline beyond Stet's range of times, such as `Micros(i64::MAX)`, is refused.

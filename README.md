@@ -59,7 +59,7 @@ fn main() -> Result<(), Box<dyn std::error::Error>> {
 ```
 
 - Return `Malformed` for a reply that you can't decode, and `Unreachable` for a module that you can't reach. An `Err` ends the whole inspection with no report.
-- Don't block in `read_log`. A deadline works by dropping its future, so blocking holds up every module, and one whose deadline passes meanwhile is listed as timed out.
+- Don't block in `read_log`. A deadline works by dropping its future, so blocking holds up every module and every deadline. An answer that's waiting afterward is used, even if it came late, but a read that had more to do may time out.
 - Dropping the inspection's future cancels it, and drops the reads that are under way.
 - A module that's listed twice, a deadline that isn't positive, a window that ends before it begins and a negative tolerance are refused.
 
@@ -80,7 +80,7 @@ It's also proved that:
 - Its only other failure is `Canceled`, and that comes only when Stet's runtime says that the call was canceled. An `Err` or a panic from your `Bus` ends the call from outside, where no proof reaches.
 - The library's own code never panics.
 
-**Where the proofs stop.** "In time" means that Stet's `tasks.within` didn't report the wait as interrupted. A claim can't name that function or `tasks.is_canceled`, so each is wrapped in a function of one line, `read_by_deadline` and `is_called_off`. It's only tested that those two pass on what the runtime says, and that each module is cut off at its own deadline, no sooner and no later. The proofs also assume Stet's standard library and its Rust binding, and that your `Bus` doesn't call `inspect` itself.
+**Where the proofs stop.** "In time" means that Stet's `tasks.within` didn't report the wait as interrupted. A claim can't name that function or `tasks.is_canceled`, so each is wrapped in a function of one line, `read_by_deadline` and `is_called_off`. It's only tested that those two pass on what the runtime says, that each module is cut off at its own deadline, and that an answer isn't lost because the thread was busy when it came. The proofs also assume Stet's standard library and its Rust binding, and that your `Bus` doesn't call `inspect` itself.
 
 **Checked on every call:** the deadlines, the window and the tolerance that you pass.
 
@@ -89,4 +89,4 @@ It's also proved that:
 **Only tested:**
 - That the modules are asked at once, so that the call waits only as long as the slowest one, and that they're reported in the order you listed them. Generated vehicles are compared with a plain model for these.
 - That a record that reads too low is listed no more than once for each module that contradicts it.
-- From Rust, by test/hosts.sh: a `Bus` that blocks or returns an `Err`, a read that's dropped at its deadline, an inspection that's dropped part way, inspections on several threads, and the command in hosts/rust.
+- From Rust, by test/hosts.sh: a `Bus` that blocks, floods the library or returns an `Err`, a read that's dropped at its deadline, an inspection that's dropped part way, inspections on several threads, and the command in hosts/rust.

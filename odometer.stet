@@ -222,5 +222,17 @@ fn read_by_deadline(module: Module, plausible: Window) -> Heard {
     name == module.name and (result == :whole(answer) or result == :cut_short(answer))
   }
 
-  tasks.within(module.deadline, () => Bus.read_log(module.name, plausible))
+  tasks.cancel_when(
+    () => tasks.within(forever, () => Bus.read_log(module.name, plausible)),
+    () => wait_out(module.deadline),
+  )
+}
+
+// Ends at the deadline. If a huge log or a Bus that blocks holds the thread until then, an answer
+// that came meanwhile is still with the host, which only hands it over once every task is waiting.
+// So the last millisecond is a wait of its own, which can't begin until the thread is free.
+fn wait_out(deadline: Deadline) {
+  last_wait = min(deadline, 1ms)
+  _ = tasks.sleep(deadline - last_wait)
+  _ = tasks.sleep(last_wait)
 }

@@ -92,6 +92,16 @@ test "each module has its own deadline, and a late log is no evidence" {
   expect Clock.monotonic() - start == 2s
 }
 
+test "a deadline of a millisecond or less still ends the wait" {
+  sim.set_max_delay(0ms)
+  start = Clock.monotonic()
+  found = inspect_fakes([FakeModule { ..fake("body", 1h, 1900, 2), deadline: each(1us, 1ms) }])
+  expect found.unanswered == [Unanswered { module: "body", reason: :timed_out }]
+
+  // The simulator rounds a sleep up to a whole millisecond.
+  expect Clock.monotonic() - start == 1ms
+}
+
 test "a module that gives no log is listed with the reason" {
   (answer, reason) = each<(Bus.read_log, report.Reason)>(
     (:malformed, :malformed),
