@@ -76,7 +76,7 @@ For every report that `inspect` returns, whatever the modules send:
 - The verdict is the one that the table above gives for those logs. So a drop between two of their records is always a rollback.
 
 It's also proved that:
-- A list of modules is refused for a duplicate exactly when it has one, and then none is asked.
+- A list of modules is refused for a duplicate exactly when it has one, and then none is asked. The error names a module that's listed twice.
 - Its only other failure is `Canceled`, and that comes only when Stet's runtime says that the call was canceled. An `Err` or a panic from your `Bus` ends the call from outside, where no proof reaches.
 - The library's own code never panics.
 

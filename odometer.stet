@@ -61,6 +61,12 @@ spec fn have_distinct_names(modules: [Module]) -> Bool {
   }
 }
 
+spec fn is_listed_twice(name: Str, modules: [Module]) -> Bool {
+  any j in 0..modules.size {
+    any i in 0..j { modules[i].name == name and modules[j].name == name }
+  }
+}
+
 spec fn are_plausible(records: [Record], window: Window) -> Bool {
   every record in records {
     record.mileage >= 0 and window.earliest <= record.timestamp <= window.latest
@@ -103,6 +109,7 @@ spec fn shows_drop(first: Heard, second: Heard, tolerance: Int) -> Bool {
 export fn inspect(modules: [Module], plausible: Window, tolerance: Tolerance) waits -> Report
     fails Problem {
   claim (fails :duplicate_module(_)) == not have_distinct_names(modules)
+  claim if fails :duplicate_module(name) { is_listed_twice(name, modules) }
 
   // A module's silence or nonsense never makes the call fail.
   claim (fails :canceled) == (is_called_off returned true)
@@ -184,6 +191,7 @@ fn is_called_off() -> Bool { tasks.is_canceled() }
 
 fn find_duplicate(modules: [Module]) -> Text? {
   claim (result is none) == have_distinct_names(modules)
+  claim if result is some(name) { is_listed_twice(name, modules) }
 
   for at, module in modules {
     if modules[..at].any(other => other.name == module.name) { return module.name }

@@ -142,7 +142,8 @@ test "a vehicle with no modules is inconclusive" {
 }
 
 test "a module that's listed twice is refused before any is asked" {
-  modules = ["body", "engine", "body"].map(name => Module { name, deadline: 1s })
+  names = each<List<Text>>(["body", "engine", "body"], ["engine", "body", "body", "cluster"])
+  modules = names.map(name => Module { name, deadline: 1s })
   expect inspect(modules, window, default_tolerance) fails :duplicate_module("body")
   expect Bus.read_log never called
 }
