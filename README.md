@@ -58,6 +58,7 @@ fn main() -> Result<(), Box<dyn std::error::Error>> {
 }
 ```
 
+- `Clean` speaks only for the modules that answered, so look at `unanswered` too.
 - Return `Malformed` for a reply that you can't decode, and `Unreachable` for a module that you can't reach. An `Err` ends the whole inspection with no report.
 - Don't block in `read_log`. A deadline works by dropping its future, so blocking holds up every module and every deadline. An answer that's waiting afterward is used, even if it came late, but a read that had more to do may time out.
 - Dropping the inspection's future cancels it, and drops the reads that are under way.
@@ -78,9 +79,9 @@ For every report that `inspect` returns, whatever the modules send:
 It's also proved that:
 - A list of modules is refused for a duplicate exactly when it has one, and then none is asked. The error names a module that's listed twice.
 - Its only other failure is `Canceled`, and that comes only when Stet's runtime says that the call was canceled. An `Err` or a panic from your `Bus` ends the call from outside, where no proof reaches.
-- The library's own code never panics.
+- The library's own code never panics. It can still run out of memory, since a log may be of any size.
 
-**Where the proofs stop.** "In time" means that Stet's `tasks.within` didn't report the wait as interrupted. A claim can't name that function or `tasks.is_canceled`, so each is wrapped in a function of one line, `read_by_deadline` and `is_called_off`. It's only tested that those two pass on what the runtime says, that each module is cut off at its own deadline, and that an answer isn't lost because the thread was busy when it came. The proofs also assume Stet's standard library and its Rust binding, and that your `Bus` doesn't call `inspect` itself.
+**Where the proofs stop.** "In time" means that Stet's `tasks.within` didn't report the wait as interrupted, which is also so for a late answer that came while the thread was held. A claim can't name that function or `tasks.is_canceled`, so each is wrapped in a short function, `read_by_deadline` and `is_called_off`. It's only tested that those two pass on what the runtime says, that each module is cut off at its own deadline, and that an answer isn't lost because the thread was busy when it came. The proofs also assume Stet's standard library and its Rust binding, and that your `Bus` doesn't call `inspect` itself.
 
 **Checked on every call:** the deadlines, the window and the tolerance that you pass.
 

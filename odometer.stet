@@ -140,7 +140,7 @@ export fn inspect(modules: [Module], plausible: Window, tolerance: Tolerance) wa
 
   claim if not have_distinct_names(modules) { Bus.read_log never called }
 
-  // Each is asked with the deadline that the caller gave it, and the claims below cover them all.
+  // `read_by_deadline` gets each module as the caller gave it, so the claims below cover them all.
   claim before read_by_deadline(module, window) { modules.has(module) and window == plausible }
   claim if succeeds {
     every module in modules { read_by_deadline(module) called }

@@ -1,7 +1,9 @@
 //! Inspects the simulated vehicle that a file describes, and prints the report.
 //!
 //! The file has a line `window EARLIEST LATEST`, and for each module a line
-//! `module NAME DEADLINE_MS DELAY_MS`, followed by the lines of its reply.
+//! `module NAME DEADLINE_MS DELAY_MS`, followed by the lines of its reply. A record is a timestamp,
+//! a space and a mileage, and any other line makes that reply malformed. Blank lines and those that
+//! begin with `#` are skipped.
 use std::error::Error;
 use std::io::{self, BufWriter, Write};
 use std::process::ExitCode;
