@@ -1,26 +1,30 @@
 # Notes
 
 ## Open questions
-- **Should one implausible record throw away a module's whole log?** A plausible timestamp is one inside a window that the caller gives, such as from the day the vehicle was built until now. One record outside it makes the whole reply malformed. So a cluster that was wound back, and also has one record dated 1970, gives no evidence, and the vehicle is clean if two other modules agree. Someone could plant such a record. The alternative is to call a vehicle inconclusive whenever a reply is malformed.
-- **Should records with the same timestamp be compared?** SPEC.md only speaks of a later record, so they never contradict. A cluster at 90,000 km and an engine at 143,000 km in the same second are clean. That matters if modules give only a date, or only their current reading. The alternative is to flag such a pair when it differs by more than the tolerance.
-- **Should the modules' clocks be allowed to differ?** Timestamps are taken as exact, and the tolerance is only for distance. At 100 km/h, a clock that's two minutes fast makes an honest record read 3.3 km too low, which is a rollback. The caller can raise the tolerance. The alternative is a second tolerance, for time.
-- **What should a deadline mean while the thread is busy?** An inspection runs on the caller's thread, which a `Bus` that blocks, a huge log (about 20 ms for a million records) or the caller's other work can hold past a deadline. The library can't tell when an answer came during that time, so it uses any that's waiting once the thread is free. So a module that really answered late can be listed as having answered, and be named in a finding. Throwing those answers away would let one module hide a rollback that another had shown in time. The held time still counts against a read that needs the thread for more exchanges with its module. That read can time out, which falls short of rule 6.
-- **Does an empty log count toward a clean verdict?** SPEC.md says that clean needs two modules that answered, but not that two are enough. A wiped log confirms nothing, so here it takes two modules that each sent at least one record. A module with an empty log is still listed as having answered.
-- **Should the report list every contradicting pair?** One rollback in ten years of daily records makes millions of them. So each record that reads too low is reported once for each module that contradicts it, beside that module's highest earlier reading. The report has the whole logs too.
-- **How small is the tolerance?** It's 1.0 km unless the caller gives another. That covers a module that keeps whole kilometers. One that keeps whole miles needs 1.7 km.
+None.
 
 ## Rules that must always hold
 1. **No silent module is accused.** A module that timed out, sent a malformed reply or couldn't be reached is never named in a finding.
 2. **Every finding has evidence.** It cites two records that the named modules sent, and the later one is lower than the earlier one by more than the tolerance.
-3. **Clean means checked.** The verdict is clean only if at least two different modules answered, and no pair of their records contradicts.
+3. **Clean means checked.** The verdict is clean exactly when at least two different modules sent records, no module is listed as malformed, and no two records contradict or make a jump.
 4. **No rollback is missed.** If two records contradict, the verdict is rollback and the later record is cited, however few modules answered.
 5. **Every module is accounted for.** Each one that was asked is listed once, as having answered or not.
-6. **One bad module doesn't spoil the inspection.** The modules are asked at once, and one that hangs or sends nonsense costs only its own answer and its own deadline.
+6. **One bad module doesn't spoil the inspection.** The modules are asked at once. One that hangs costs only its own answer and its own deadline. One that sends nonsense also costs the clean verdict, but never another module's answer or a finding. The limit is that an inspection runs on the caller's thread, which a `Bus` that blocks, a huge log or the caller's other work can hold past a deadline. An answer that's waiting when the thread comes free is used, even if it came late, and a read that needed the thread meanwhile may time out.
+7. **The worst jump is shown.** The report gives a jump exactly when there is one, whatever the verdict. It's the worst, and cites two records that the named modules sent.
+8. **Doubt is no accusation.** Neither a malformed reply nor a jump ever causes or hides a finding. The findings are those of the logs that were accepted, and with none the verdict isn't rollback.
 
 ## Other rules
+- A lower and a higher record make a *jump* if the higher has the same or a later timestamp, and is higher by more than the tolerance plus a tenth of a kilometer for each second between them (360 km/h). They may be from one module or two.
+- The worst jump is the one that passes its limit by the most. Ties go to the earliest lower record, then the earliest higher record, then the first-listed module for the lower, and then for the higher.
+- One implausible record makes a reply malformed, and its whole log is left out. So none of its records is in a finding or a jump.
+- Clocks are taken as exact, and the tolerance is only for distance.
+- Records with the same timestamp never contradict, but they can make a jump.
+- An empty log is an answer, but no source: it doesn't count toward the two modules that a clean verdict needs.
+- A record that reads too low gets one finding for each module that contradicts it, beside that module's highest earlier record. A list of every pair could have millions.
+- The default tolerance is 1.0 km. That covers a module that keeps whole kilometers. One that keeps whole miles needs 1.7 km.
 - Two records from the same module can contradict, and get the same tolerance.
 - A log may come in any order. Only its timestamps say which record is later.
-- A deadline only interrupts a wait. If the caller's `Bus` blocks past it and then returns a log, that log is used. So is one that's waiting when a held thread comes free.
+- A deadline only interrupts a wait. If the caller's `Bus` blocks past it and then returns a log, that log is used.
 - Each module is asked once, and never again after a bad answer or none.
 - A `Bus` that answers `TimedOut` or `Canceled` has that module listed as timed out, and the inspection goes on.
 - A deadline beyond Stet's range of times, such as `Micros(i64::MAX)`, is refused.
