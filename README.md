@@ -6,8 +6,8 @@ The report has the suspect pairs, the modules that answered with their logs, the
 | Verdict | When |
 |-|-|
 | `Rollback` | A later record is lower than an earlier one by more than the tolerance. |
-| `Clean` | No records contradict, and at least two modules sent some. |
-| `Inconclusive` | No records contradict, but fewer than two modules sent any. |
+| `Clean` | At least two modules sent records, no reply was malformed, and no records contradict. |
+| `Inconclusive` | No records contradict, but fewer than two modules sent any, or a reply was malformed. |
 
 A record that reads too low is listed once for each module that contradicts it, beside that module's highest earlier record. NOTES.md explains this and the other choices that the spec left open.
 

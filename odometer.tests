@@ -202,6 +202,8 @@ test "whichever calls are lost or late, the verdict rests on the modules that an
         :inconclusive
       } else if names.has("cluster") {
         :rollback
+      } else if found.unanswered.any(silent => silent.reason == :malformed) {
+        :inconclusive
       } else {
         :clean
       }
@@ -257,6 +259,8 @@ test "the report and the time it takes are those of a plain model" (plans: Plans
     records.any(b => a.timestamp < b.timestamp and b.mileage < a.mileage - 10)
   }) {
     :rollback
+  } else if unanswered.any(silent => silent.reason == :malformed) {
+    :inconclusive
   } else if answered.count(log => log.records.size > 0) >= 2 {
     :clean
   } else {

@@ -2,7 +2,8 @@
 
 import ./rollback { Finding, ModuleLog, Record, Tolerance }
 
-// Why a module gave no usable log. None of these counts against the vehicle.
+// Why a module gave no usable log. None of these is evidence of a rollback, but a malformed reply
+// rules out a clean verdict, since the log that's left out may have shown one.
 pub type Reason = timed_out | malformed | unreachable
 
 // What came of asking one module.
@@ -13,11 +14,11 @@ pub type Outcome = records(List<Record>) | missing(Reason)
 pub data Unanswered { module: Text, reason: Reason }
 
 pub type Verdict =
-  // At least two modules sent records, and no two records contradict.
+  // At least two modules sent records, no reply was malformed, and no two records contradict.
   | clean
   // There's at least one finding.
   | rollback
-  // Nothing contradicts, but fewer than two modules sent records.
+  // Nothing contradicts, but fewer than two modules sent records, or a reply was malformed.
   | inconclusive
 
 pub data Report {
@@ -59,12 +60,16 @@ spec fn Report.is_consistent(self, tolerance: Int) -> Bool {
   }
 }
 
+spec fn Report.leaves_no_doubt(self) -> Bool {
+  @has_two_sources() and every silent in @unanswered { silent.reason != :malformed }
+}
+
 // **Clean means checked,** and **no rollback is missed.**
 pub spec fn Report.has_right_verdict(self, tolerance: Int) -> Bool {
   match @verdict {
-    :clean => @is_consistent(tolerance) and @has_two_sources()
+    :clean => @is_consistent(tolerance) and @leaves_no_doubt()
     :rollback => not @is_consistent(tolerance)
-    :inconclusive => @is_consistent(tolerance) and not @has_two_sources()
+    :inconclusive => @is_consistent(tolerance) and not @leaves_no_doubt()
   }
 }
 
@@ -111,9 +116,10 @@ pub fn judge(replies: [Reply], tolerance: Tolerance) -> Report {
   }
 
   findings = rollback.find_rollbacks(answered, tolerance)
+  has_malformed = unanswered.any(silent => silent.reason == :malformed)
   verdict: Verdict = if not findings.is_empty() {
     :rollback
-  } else if has_second_source(answered) {
+  } else if has_second_source(answered) and not has_malformed {
     :clean
   } else {
     :inconclusive

@@ -9,10 +9,15 @@ fn silent(module: Str, reason: Reason) -> Reply { Reply { module, outcome: :miss
 
 fn verdict_of(replies: [Reply]) -> Verdict { judge(replies, 10).verdict }
 
-test "two modules that agree are clean, even if a third is silent" {
-  reason = each(Reason.all)
+test "two modules that agree are clean if a third is silent, but not if it's malformed" {
+  (reason, verdict) = each<(Reason, Verdict)>(
+    (:timed_out, :clean),
+    (:unreachable, :clean),
+    (:malformed, :inconclusive),
+  )
+
   report = judge([sent("cluster", 1, [100]), silent("body", reason), sent("engine", 2, [200])], 10)
-  expect report.verdict == :clean and report.findings.is_empty()
+  expect report.verdict == verdict and report.findings.is_empty()
   expect report.answered.map(log => log.module) == ["cluster", "engine"]
   expect report.unanswered == [Unanswered { module: "body", reason }]
 }
@@ -39,4 +44,10 @@ test "two modules that contradict are a rollback" {
 
 test "a module that contradicts itself is a rollback, even if it's the only one that answered" {
   expect verdict_of([sent("cluster", 1, [900, 100]), silent("engine", :timed_out)]) == :rollback
+}
+
+test "a malformed reply hides no finding" {
+  replies = [sent("engine", 1, [900]), sent("body", 2, [100])]
+  report = judge([silent("cluster", :malformed)].list() + replies, 10)
+  expect report.verdict == :rollback and report.findings == judge(replies, 10).findings
 }

@@ -35,9 +35,21 @@ fn an_honest_vehicle() {
 verdict: clean
 answered: cluster (records: 2)
 answered: engine (records: 2)
-no answer: airbag (malformed reply)
+no answer: airbag (timed out)
 ";
     assert_eq!(run("vehicles/honest.txt"), (0, expected.into(), "".into()));
+}
+
+#[test]
+fn a_vehicle_with_a_garbled_reply() {
+    let file = "window 0 9\nmodule a 60000 0\n1 1\nmodule b 60000 0\n2 2\nmodule c 60000 0\n3 ?#!";
+    let expected = "\
+verdict: inconclusive
+answered: a (records: 1)
+answered: b (records: 1)
+no answer: c (malformed reply)
+";
+    assert_eq!(run_on("garbled", file), (2, expected.into(), "".into()));
 }
 
 #[test]

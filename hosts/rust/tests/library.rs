@@ -70,7 +70,7 @@ fn one_bad_record_makes_a_reply_malformed_and_accuses_nobody() {
             ("engine", 0, "1500 950"),
         ]));
         assert_eq!(report.unanswered, [unanswered("body", Reason::Malformed)], "{bad}");
-        assert_eq!((report.verdict, report.findings), (Verdict::Clean, vec![]), "{bad}");
+        assert_eq!((report.verdict, report.findings), (Verdict::Inconclusive, vec![]), "{bad}");
     }
 }
 

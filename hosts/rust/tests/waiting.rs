@@ -126,7 +126,7 @@ fn each_module_is_asked_once_and_listed_with_its_reason() {
     ];
     let report = stet::block_on(bus.inspect(&modules)).unwrap();
     assert_eq!(bus.asked(), modules.map(|(name, _)| name));
-    assert_eq!(report.verdict, Verdict::Clean);
+    assert_eq!(report.verdict, Verdict::Inconclusive);
     assert_eq!(
         reasons(&report),
         [
@@ -138,6 +138,22 @@ fn each_module_is_asked_once_and_listed_with_its_reason() {
             ("sends nonsense", Reason::Malformed),
         ]
     );
+}
+
+#[test]
+fn only_a_malformed_reply_costs_two_good_modules_the_clean_verdict() {
+    for (third, verdict) in [
+        ("hangs", Verdict::Clean),
+        ("says canceled", Verdict::Clean),
+        ("says timed out", Verdict::Clean),
+        ("says unreachable", Verdict::Clean),
+        ("says malformed", Verdict::Inconclusive),
+        ("sends nonsense", Verdict::Inconclusive),
+    ] {
+        let modules = [("answers", LONG), (third, SHORT), ("waits and answers", LONG)];
+        let report = stet::block_on(WatchedBus::default().inspect(&modules)).unwrap();
+        assert_eq!(report.verdict, verdict, "{third}");
+    }
 }
 
 #[test]
