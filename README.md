@@ -1,15 +1,19 @@
 # Odometer rollback detector
 A library for Rust diagnostic tools. It asks a vehicle's modules for their mileage logs, all at once and each with its own deadline, and looks for a later record that shows less distance than an earlier one. Mileage is in tenths of a kilometer, and timestamps are in seconds since 1970.
 
-The report has the suspect pairs, the modules that answered with their logs, the modules that didn't with the reason, and a verdict:
+The report has the suspect pairs, the worst jump if there is one, the modules that answered with their logs, the modules that didn't with the reason, and a verdict:
 
 | Verdict | When |
 |-|-|
 | `Rollback` | A later record is lower than an earlier one by more than the tolerance. |
-| `Clean` | At least two modules sent records, no reply was malformed, and no records contradict. |
-| `Inconclusive` | No records contradict, but fewer than two modules sent any, or a reply was malformed. |
+| `Clean` | At least two modules sent records, no reply was malformed, and no two records contradict or make a jump. |
+| `Inconclusive` | No records contradict, but fewer than two modules sent any, a reply was malformed, or there's a jump. |
 
-A record that reads too low is listed once for each module that contradicts it, beside that module's highest earlier record. NOTES.md explains this and the other choices that the spec left open.
+A record that reads too low is listed once for each module that contradicts it, beside that module's highest earlier record. NOTES.md has this and the other rules.
+
+A *jump* is a rise that no vehicle could drive: one record has the same or a later timestamp than another, and is higher by more than the tolerance plus a tenth of a kilometer for each second between them (360 km/h). It isn't a finding. The report gives the one that passes that limit by the most, whatever the verdict. Ties go to the earliest lower record, then the earliest higher record, then the first-listed module for the lower, and then for the higher.
+
+**Clocks are taken as exact.** So a module whose clock is off can give an honest vehicle a finding or a jump. To allow for that, widen the tolerance, which is 1.0 km by default: add the distance that the vehicle could cover in the time that its clocks may differ. For two minutes at up to 180 km/h that's 6.0 km, so pass 70. The same goes for modules that give only dates, where that time is a day. A rollback that's within the wider tolerance is then missed.
 
 ## Try it
     stet release odometer.stet --lib rust -o dist/rust
@@ -23,6 +27,10 @@ That inspects a simulated vehicle, whose file format is at the top of hosts/rust
     answered: cluster (records: 3)
     answered: engine (records: 2)
     no answer: body (timed out)
+
+If there's a jump, it comes after any suspect lines, with the lower record first:
+
+    jump: cluster 90000.0 km at 1750000000, then engine 143000.0 km at 1750000001
 
 It exits with 0 for clean, 1 for rollback, 2 for inconclusive and 3 for an error.
 

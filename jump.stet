@@ -6,6 +6,25 @@ import ./rollback { ModuleLog, Reading, Record, Tolerance }
 // of a kilometer for each second between them, which is 360 km/h.
 pub data Jump { lower: Reading, higher: Reading }
 
+// How far a rise from `lower` to `higher` passes its limit.
+spec fn excess(lower: Record, higher: Record, tolerance: Int) -> Int {
+  higher.mileage - lower.mileage - (tolerance + (higher.timestamp - lower.timestamp))
+}
+
+spec fn is_jump(lower: Record, higher: Record, tolerance: Int) -> Bool {
+  lower.timestamp <= higher.timestamp and excess(lower, higher, tolerance) > 0
+}
+
+pub spec fn has_none(logs: [ModuleLog], tolerance: Int) -> Bool {
+  every a in logs {
+    every b in logs {
+      every lower in a.records {
+        every higher in b.records { not is_jump(lower, higher, tolerance) }
+      }
+    }
+  }
+}
+
 // Returns the jump that passes its limit by the most. Ties go to the earliest lower record, then
 // the earliest higher record, then the first-listed module for the lower, and then for the higher.
 pub fn find_worst(logs: [ModuleLog], tolerance: Tolerance) -> Jump? {

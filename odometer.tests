@@ -55,7 +55,7 @@ test "an empty log is an answer" {
 test "a log whose mileage falls is used as it came" {
   // The first was wound back. The second is honest, and has its newest record first.
   (first, second, verdict) =
-    each<(Int, Int, report.Verdict)>((1400, 1500, :rollback), (1500, 1400, :clean))
+    each<(Int, Int, report.Verdict)>((1400, 1500, :rollback), (2000, 1200, :clean))
   records = [Record { timestamp: first, mileage: 900 }, Record { timestamp: second, mileage: 100 }]
   found = inspect_fakes([
     FakeModule { name: "cluster", delay: 10ms, answer: :records(records) },
@@ -255,11 +255,15 @@ test "the report and the time it takes are those of a plain model" (plans: Plans
   }
 
   records = answered.flat_map(log => log.records)
+  has_jump = records.any(a => records.any(b => {
+    a.timestamp <= b.timestamp and b.mileage > a.mileage + 10 + (b.timestamp - a.timestamp)
+  }))
+
   verdict: report.Verdict = if records.any(a => {
     records.any(b => a.timestamp < b.timestamp and b.mileage < a.mileage - 10)
   }) {
     :rollback
-  } else if unanswered.any(silent => silent.reason == :malformed) {
+  } else if has_jump or unanswered.any(silent => silent.reason == :malformed) {
     :inconclusive
   } else if answered.count(log => log.records.size > 0) >= 2 {
     :clean
@@ -272,5 +276,6 @@ test "the report and the time it takes are those of a plain model" (plans: Plans
   expect found.answered == answered
   expect found.unanswered == unanswered
   expect found.verdict == verdict
+  expect (found.jump is not none) == has_jump
   expect Clock.monotonic() - start == longest
 }

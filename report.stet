@@ -1,5 +1,6 @@
 // Turns the modules' replies into a report with a verdict.
 
+import ./jump { Jump }
 import ./rollback { Finding, ModuleLog, Record, Tolerance }
 
 // Why a module gave no usable log. None of these is evidence of a rollback, but a malformed reply
@@ -14,11 +15,13 @@ pub type Outcome = records(List<Record>) | missing(Reason)
 pub data Unanswered { module: Text, reason: Reason }
 
 pub type Verdict =
-  // At least two modules sent records, no reply was malformed, and no two records contradict.
+  // At least two modules sent records, no reply was malformed, and no two records contradict or
+  // make a jump.
   | clean
   // There's at least one finding.
   | rollback
-  // Nothing contradicts, but fewer than two modules sent records, or a reply was malformed.
+  // Nothing contradicts, but fewer than two modules sent records, a reply was malformed, or there's
+  // a jump.
   | inconclusive
 
 pub data Report {
@@ -26,6 +29,9 @@ pub data Report {
   // The suspect pairs. A record that reads too low is here once for each module that contradicts
   // it, beside that module's highest earlier record.
   findings: List<Finding>,
+  // The rise in mileage that passes what a vehicle could drive by the most, whatever the verdict.
+  // It rules out a clean verdict, but isn't a finding.
+  jump: Jump?,
   // The modules that answered, in the order they were listed, each with the log that it sent.
   answered: List<ModuleLog>,
   // The other modules, in the order they were listed.
@@ -60,16 +66,18 @@ spec fn Report.is_consistent(self, tolerance: Int) -> Bool {
   }
 }
 
-spec fn Report.leaves_no_doubt(self) -> Bool {
-  @has_two_sources() and every silent in @unanswered { silent.reason != :malformed }
+spec fn Report.leaves_no_doubt(self, tolerance: Int) -> Bool {
+  @has_two_sources()
+    and jump.has_none(@answered, tolerance)
+    and every silent in @unanswered { silent.reason != :malformed }
 }
 
 // **Clean means checked,** and **no rollback is missed.**
 pub spec fn Report.has_right_verdict(self, tolerance: Int) -> Bool {
   match @verdict {
-    :clean => @is_consistent(tolerance) and @leaves_no_doubt()
+    :clean => @is_consistent(tolerance) and @leaves_no_doubt(tolerance)
     :rollback => not @is_consistent(tolerance)
-    :inconclusive => @is_consistent(tolerance) and not @leaves_no_doubt()
+    :inconclusive => @is_consistent(tolerance) and not @leaves_no_doubt(tolerance)
   }
 }
 
@@ -116,16 +124,17 @@ pub fn judge(replies: [Reply], tolerance: Tolerance) -> Report {
   }
 
   findings = rollback.find_rollbacks(answered, tolerance)
+  worst_jump = jump.find_worst(answered, tolerance)
   has_malformed = unanswered.any(silent => silent.reason == :malformed)
   verdict: Verdict = if not findings.is_empty() {
     :rollback
-  } else if has_second_source(answered) and not has_malformed {
+  } else if has_second_source(answered) and not has_malformed and worst_jump is none {
     :clean
   } else {
     :inconclusive
   }
 
-  Report { verdict, findings, answered, unanswered }
+  Report { verdict, findings, jump: worst_jump, answered, unanswered }
 }
 
 // An empty log confirms nothing, so it isn't a source.

@@ -16,7 +16,8 @@ test "two modules that agree are clean if a third is silent, but not if it's mal
     (:malformed, :inconclusive),
   )
 
-  report = judge([sent("cluster", 1, [100]), silent("body", reason), sent("engine", 2, [200])], 10)
+  report =
+    judge([sent("cluster", 1, [100]), silent("body", reason), sent("engine", 101, [200])], 10)
   expect report.verdict == verdict and report.findings.is_empty()
   expect report.answered.map(log => log.module) == ["cluster", "engine"]
   expect report.unanswered == [Unanswered { module: "body", reason }]
@@ -50,4 +51,17 @@ test "a malformed reply hides no finding" {
   replies = [sent("engine", 1, [900]), sent("body", 2, [100])]
   report = judge([silent("cluster", :malformed)].list() + replies, 10)
   expect report.verdict == :rollback and report.findings == judge(replies, 10).findings
+}
+
+test "a jump rules out clean, but is no finding" {
+  report = judge([sent("cluster", 1, [100]), sent("engine", 2, [112])], 10)
+  expect report.verdict == :inconclusive and report.findings.is_empty()
+  expect report.jump.map(it => "{it.lower.module} < {it.higher.module}") == "cluster < engine"
+}
+
+test "a jump is given whatever else decides the verdict" {
+  (mileages, verdict) =
+    each<(List<Int>, Verdict)>(([100, 900], :inconclusive), ([100, 900, 100], :rollback))
+  report = judge([sent("cluster", 1, mileages), silent("engine", each(Reason.all))], 10)
+  expect report.verdict == verdict and report.jump is not none
 }

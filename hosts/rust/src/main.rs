@@ -81,6 +81,9 @@ fn write_report(out: &mut impl Write, report: &Report) -> io::Result<()> {
     for finding in &report.findings {
         writeln!(out, "suspect: {}, then {}", show(&finding.earlier), show(&finding.later))?;
     }
+    if let Some(jump) = &report.jump {
+        writeln!(out, "jump: {}, then {}", show(&jump.lower), show(&jump.higher))?;
+    }
     for log in &report.answered {
         writeln!(out, "answered: {} (records: {})", log.module, log.records.len())?;
     }

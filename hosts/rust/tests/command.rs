@@ -53,6 +53,36 @@ no answer: c (malformed reply)
 }
 
 #[test]
+fn a_vehicle_with_a_jump() {
+    let file = "\
+window 1577836800 1800000000
+module cluster 60000 0
+1750000000 900000
+module engine 60000 0
+1750000001 1430000
+";
+    let expected = "\
+verdict: inconclusive
+jump: cluster 90000.0 km at 1750000000, then engine 143000.0 km at 1750000001
+answered: cluster (records: 1)
+answered: engine (records: 1)
+";
+    assert_eq!(run_on("jump", file), (2, expected.into(), "".into()));
+}
+
+#[test]
+fn a_jump_is_printed_after_the_suspects() {
+    let expected = "\
+verdict: rollback
+suspect: a 90.0 km at 2, then a 10.2 km at 3
+jump: a 10.0 km at 1, then a 90.0 km at 2
+answered: a (records: 3)
+";
+    let file = "window 0 9\nmodule a 60000 0\n1 100\n2 900\n3 102";
+    assert_eq!(run_on("spike", file), (1, expected.into(), "".into()));
+}
+
+#[test]
 fn a_vehicle_with_one_module() {
     let expected = "verdict: inconclusive\nanswered: a (records: 1)\n";
     assert_eq!(run_on("one", "window 0 9\nmodule a 60000 0\n1 1"), (2, expected.into(), "".into()));

@@ -39,6 +39,18 @@ fn reading(module: &str, timestamp: i64, mileage: i64) -> Reading {
     Reading { module: module.into(), record: Record { timestamp, mileage } }
 }
 
+type Outcome = (Verdict, Vec<Finding>, Option<Jump>);
+
+const CLEAN: Outcome = (Verdict::Clean, vec![], None);
+
+fn outcome(report: Report) -> Outcome {
+    (report.verdict, report.findings, report.jump)
+}
+
+fn only_a_jump(lower: Reading, higher: Reading) -> Outcome {
+    (Verdict::Inconclusive, vec![], Some(Jump { lower, higher }))
+}
+
 /// A log that was wound back, and has one record dated 1970.
 fn spoiled_log() -> Answer {
     sends(&[(T, 1_180_450), (T + 86_400, 905_127), (0, 5)])
@@ -55,7 +67,7 @@ fn a_malformed_reply_rules_out_clean_and_silence_does_not() {
         let (engine, body) = (sends(&[(T, 1_180_450)]), sends(&[(T + 3600, 1_180_900)]));
         let report = ask(&WINDOW, &[cluster, engine, body]);
         assert_eq!(report.unanswered, [Unanswered { module: "cluster".into(), reason }]);
-        assert_eq!((report.verdict, report.findings), (verdict, vec![]));
+        assert_eq!(outcome(report), (verdict, vec![], None));
     }
 }
 
@@ -64,7 +76,75 @@ fn a_malformed_reply_hides_no_finding_of_the_others() {
     let (engine, body) = (sends(&[(T, 1_180_450)]), sends(&[(T + 3600, 900_000)]));
     let report = ask(&WINDOW, &[spoiled_log(), engine, body]);
     let cluster = Unanswered { module: "cluster".into(), reason: Reason::Malformed };
-    assert_eq!((report.verdict, report.unanswered), (Verdict::Rollback, vec![cluster]));
+    assert_eq!(report.unanswered, [cluster]);
     let (earlier, later) = (reading("engine", T, 1_180_450), reading("body", T + 3600, 900_000));
-    assert_eq!(report.findings, [Finding { earlier, later }]);
+    assert_eq!(outcome(report), (Verdict::Rollback, vec![Finding { earlier, later }], None));
+}
+
+#[test]
+fn current_readings_that_are_far_apart_are_never_clean() {
+    let read_at = |time| ask(&WINDOW, &[sends(&[(T, 900_000)]), sends(&[(time, 1_430_000)])]);
+    let cluster = || reading("cluster", T, 900_000);
+    let engine = |time| reading("engine", time, 1_430_000);
+    for time in [T, T + 1] {
+        assert_eq!(outcome(read_at(time)), only_a_jump(cluster(), engine(time)));
+    }
+
+    let finding = Finding { earlier: engine(T - 1), later: cluster() };
+    assert_eq!(outcome(read_at(T - 1)), (Verdict::Rollback, vec![finding], None));
+}
+
+#[test]
+fn a_rise_of_just_the_limit_is_clean_and_a_tenth_more_is_a_jump() {
+    let with_engine = |entry| outcome(ask(&WINDOW, &[sends(&[(T, 1000)]), sends(&[entry])]));
+    for (time, limit) in [(T, 1010), (T + 60, 1070)] {
+        assert_eq!(with_engine((time, limit)), CLEAN);
+        assert_eq!(
+            with_engine((time, limit + 1)),
+            only_a_jump(reading("cluster", T, 1000), reading("engine", time, limit + 1))
+        );
+    }
+}
+
+#[test]
+fn a_spike_is_a_jump_and_keeps_its_findings() {
+    let cluster = sends(&[(T, 1000), (T + 10, 16_777_215), (T + 20, 1002)]);
+    let report = ask(&WINDOW, &[cluster, sends(&[(T + 30, 1003)])]);
+    let spike = || reading("cluster", T + 10, 16_777_215);
+    let findings = vec![
+        Finding { earlier: spike(), later: reading("cluster", T + 20, 1002) },
+        Finding { earlier: spike(), later: reading("engine", T + 30, 1003) },
+    ];
+    let jump = Jump { lower: reading("cluster", T, 1000), higher: spike() };
+    assert_eq!(outcome(report), (Verdict::Rollback, findings, Some(jump)));
+}
+
+#[test]
+fn a_tie_goes_to_the_earliest_lower_record_and_then_the_first_listed_module() {
+    for (first_mileage, lower) in
+        [(1000, reading("cluster", T, 1000)), (1001, reading("cluster", T + 100, 1100))]
+    {
+        let cluster = sends(&[(T + 100, 1100), (T, first_mileage)]);
+        let report = ask(&WINDOW, &[cluster, sends(&[(T + 100, 1100)]), sends(&[(T + 200, 5000)])]);
+        assert_eq!(outcome(report), only_a_jump(lower, reading("body", T + 200, 5000)));
+    }
+}
+
+#[test]
+fn the_widest_window_and_the_highest_mileage_do_not_overflow() {
+    let (min, max) = (i64::MIN, i64::MAX);
+    let window = Window { earliest: min, latest: max };
+    let with_engine = |entry| outcome(ask(&window, &[sends(&[(min, 0)]), sends(&[entry])]));
+    assert_eq!(with_engine((max, max)), CLEAN);
+    assert_eq!(
+        with_engine((min, max)),
+        only_a_jump(reading("cluster", min, 0), reading("engine", min, max))
+    );
+}
+
+/// A comparison of every pair would take hours.
+#[test]
+fn three_logs_of_a_million_records_at_top_speed_are_clean() {
+    let log = sends(&(0..1_000_000).map(|i| (T + i, i)).collect::<Vec<_>>());
+    assert_eq!(outcome(ask(&WINDOW, &[log.clone(), log.clone(), log])), CLEAN);
 }

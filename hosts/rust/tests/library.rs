@@ -78,7 +78,9 @@ fn one_bad_record_makes_a_reply_malformed_and_accuses_nobody() {
 fn records_at_the_edges_of_what_is_plausible_are_accepted() {
     let highest = format!("2000 {}", i64::MAX);
     let report = ask_all(&vehicle(&[("cluster", 0, "1000 0"), ("engine", 0, &highest)]));
-    assert_eq!((report.verdict, report.unanswered), (Verdict::Clean, vec![]));
+    assert_eq!((report.verdict, report.unanswered), (Verdict::Inconclusive, vec![]));
+    let (lower, higher) = (reading("cluster", 1000, 0), reading("engine", 2000, i64::MAX));
+    assert_eq!(report.jump, Some(Jump { lower, higher }));
 }
 
 /// The proofs start from what the check on each reply lets through, so they'd all still hold if it
