@@ -25,9 +25,47 @@ pub spec fn has_none(logs: [ModuleLog], tolerance: Int) -> Bool {
   }
 }
 
+// The worst jump has the smallest rank, which leaves only the modules to break a tie.
+spec fn rank(lower: Record, higher: Record, tolerance: Int) -> (Int, Int, Int) {
+  (-excess(lower, higher, tolerance), lower.timestamp, higher.timestamp)
+}
+
+spec fn sent(log: ModuleLog, reading: Reading) -> Bool {
+  log.module == reading.module and log.records.has(reading.record)
+}
+
+// No jump comes before this one, if its records are from the logs at these two positions.
+spec fn ranks_first(jump: Jump, positions: (Int, Int), logs: [ModuleLog], tolerance: Int) -> Bool {
+  every i, a in logs {
+    every j, b in logs {
+      every lower in a.records {
+        every higher in b.records {
+          if is_jump(lower, higher, tolerance) {
+            (rank(jump.lower.record, jump.higher.record, tolerance), positions)
+              <= (rank(lower, higher, tolerance), (i, j))
+          }
+        }
+      }
+    }
+  }
+}
+
+// **The worst jump is shown,** with two records that the named modules sent.
+pub spec fn is_worst(found: Jump?, logs: [ModuleLog], tolerance: Int) -> Bool {
+  jump = found else return has_none(logs, tolerance)
+  is_jump(jump.lower.record, jump.higher.record, tolerance) and any i, a in logs {
+    any j, b in logs {
+      sent(a, jump.lower) and sent(b, jump.higher) and ranks_first(jump, (i, j), logs, tolerance)
+    }
+  }
+}
+
 // Returns the jump that passes its limit by the most. Ties go to the earliest lower record, then
 // the earliest higher record, then the first-listed module for the lower, and then for the higher.
 pub fn find_worst(logs: [ModuleLog], tolerance: Tolerance) -> Jump? {
+  claim (result is none) == has_none(logs, tolerance)
+  claim is_worst(result, logs, tolerance)
+
   (lower, higher) = try worst_pair(logs.flat_map(log => log.records), tolerance)
   Jump { lower: first_to_send(logs, lower), higher: first_to_send(logs, higher) }
 }
@@ -36,15 +74,46 @@ pub fn find_worst(logs: [ModuleLog], tolerance: Tolerance) -> Jump? {
 // limit by as much as this grows from the lower record to the higher, less the tolerance.
 fn lead(record: Record) -> i128 { i128(record.mileage) - record.timestamp }
 
+spec fn is_worst_pair(found: (Record, Record)?, records: [Record], tolerance: Int) -> Bool {
+  is_real = if found is some((a, b)) {
+    records.has(a) and records.has(b) and is_jump(a, b, tolerance)
+  } else {
+    true
+  }
+
+  is_real and every lower in records {
+    every higher in records {
+      if is_jump(lower, higher, tolerance) {
+        found is some((a, b)) and rank(a, b, tolerance) <= rank(lower, higher, tolerance)
+      }
+    }
+  }
+}
+
 // Returns the lower and the higher record of the worst jump.
 fn worst_pair(take records: List<Record>, tolerance: Tolerance) -> (Record, Record)? {
+  claim is_worst_pair(result, old records, tolerance)
+
   // The mileage puts a jump's lower record first even if the higher has the same timestamp.
   var in_order = records
   in_order.sort_by(record => (record.timestamp, record.mileage))
 
-  // The comparisons are strict, so that the earlier record wins a tie.
+  // The comparisons are strict, so that the earlier record wins a tie. `lower` has the smallest
+  // lead so far.
   var lower = try in_order.first(), worst: (Record, Record)? = none, to_beat = i128(tolerance)
-  for record in in_order {
+  for at, record in in_order {
+    invariant in_order[..max(at, 1)].has(lower)
+    invariant every done in in_order[..at] {
+      (lead(lower), lower.timestamp) <= (lead(done), done.timestamp)
+    }
+
+    invariant is_worst_pair(worst, in_order[..at], tolerance)
+    invariant if worst is some((a, b)) {
+      to_beat == tolerance + excess(a, b, tolerance) and a.timestamp <= lower.timestamp
+    } else {
+      to_beat == tolerance
+    }
+
     gain = lead(record) - lead(lower)
     if gain < 0 {
       lower = record

@@ -2,6 +2,7 @@
 
 import tasks
 
+import ./jump
 import ./report { Outcome, Reply, Report }
 import ./rollback { Record, Tolerance }
 
@@ -104,6 +105,16 @@ spec fn shows_drop(first: Heard, second: Heard, tolerance: Int) -> Bool {
   }
 }
 
+// Both logs came in time, and two of their records are further apart, either way, than the
+// tolerance and a drive at 360 km/h can explain.
+spec fn shows_gap(first: Heard, second: Heard, tolerance: Int) -> Bool {
+  first is :whole(:records(firsts)) and second is :whole(:records(seconds)) and any a in firsts {
+    any b in seconds {
+      (a.mileage - b.mileage).abs() > tolerance + (a.timestamp - b.timestamp).abs()
+    }
+  }
+}
+
 // Asks all the modules at once, and compares the logs of those that answer in time. It returns when
 // each has answered or passed its own deadline.
 export fn inspect(modules: [Module], plausible: Window, tolerance: Tolerance) waits -> Report
@@ -119,6 +130,7 @@ export fn inspect(modules: [Module], plausible: Window, tolerance: Tolerance) wa
       and result.spares_the_silent()
       and rollback.are_founded(result.findings, result.answered, tolerance)
       and rollback.are_complete(result.findings, result.answered, tolerance)
+      and jump.is_worst(result.jump, result.answered, tolerance)
       and result.has_right_verdict(tolerance)
   }
 
@@ -157,6 +169,22 @@ export fn inspect(modules: [Module], plausible: Window, tolerance: Tolerance) wa
   claim if succeeds and result.verdict != :rollback {
     every read_by_deadline(_, _) returned first {
       every read_by_deadline(_, _) returned second { not shows_drop(first, second, tolerance) }
+    }
+  }
+
+  // A buyer is never told "clean" when a reply was thrown away, or two readings can't both be true.
+  claim if succeeds and result.verdict == :clean {
+    every read_by_deadline(_, _) returned first {
+      first is not :whole(:malformed)
+        and every read_by_deadline(_, _) returned second { not shows_gap(first, second, tolerance) }
+    }
+  }
+
+  // **Doubt is no accusation.** A seller is only accused over a drop between records that came in
+  // time.
+  claim if succeeds and (result.verdict == :rollback or not result.findings.is_empty()) {
+    any read_by_deadline(_, _) returned first {
+      any read_by_deadline(_, _) returned second { shows_drop(first, second, tolerance) }
     }
   }
 

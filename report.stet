@@ -109,6 +109,7 @@ pub fn judge(replies: [Reply], tolerance: Tolerance) -> Report {
   claim result.spares_the_silent()
   claim rollback.are_founded(result.findings, result.answered, tolerance)
   claim rollback.are_complete(result.findings, result.answered, tolerance)
+  claim jump.is_worst(result.jump, result.answered, tolerance)
   claim result.has_right_verdict(tolerance)
 
   var answered = List<ModuleLog>(), unanswered = List<Unanswered>()
@@ -134,7 +135,16 @@ pub fn judge(replies: [Reply], tolerance: Tolerance) -> Report {
     :inconclusive
   }
 
-  Report { verdict, findings, jump: worst_jump, answered, unanswered }
+  found = Report { verdict, findings, jump: worst_jump, answered, unanswered }
+
+  // The verdict's proof is slow without this step.
+  prove if found.findings.first() is some(finding) {
+    rollback.is_from(found.answered, finding.earlier)
+      and rollback.is_from(found.answered, finding.later)
+      and not found.is_consistent(tolerance)
+  }
+
+  found
 }
 
 // An empty log confirms nothing, so it isn't a source.
