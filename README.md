@@ -66,13 +66,13 @@ fn main() -> Result<(), Box<dyn std::error::Error>> {
 }
 ```
 
-- `Clean` speaks only for the modules that answered, so look at `unanswered` too.
+- `Clean` speaks only for the modules that answered. One that timed out or was unreachable doesn't prevent it, so look at `unanswered` too.
 - Return `Malformed` for a reply that you can't decode, and `Unreachable` for a module that you can't reach. An `Err` ends the whole inspection with no report.
 - Don't block in `read_log`. A deadline works by dropping its future, so blocking holds up every module and every deadline. An answer that's waiting afterward is used, even if it came late, but a read that had more to do may time out.
 - Dropping the inspection's future cancels it, and drops the reads that are under way.
 - A module that's listed twice, a deadline that isn't positive, a window that ends before it begins and a negative tolerance are refused.
 
-Three logs of a million records each take under a second and 300 MB if they're clean. If half of those records read too low, the 4.5 million findings take about 4 s and 1.3 GB.
+Three logs of a million records each take under a second and 300 MB if they're clean and in order of time, or about 3 s if they're shuffled. If half of those records read too low, the 4.5 million findings take about 4 s and 1.3 GB.
 
 ## What's proved
 For every report that `inspect` returns, whatever the modules send:
@@ -82,7 +82,9 @@ For every report that `inspect` returns, whatever the modules send:
 - No finding names a module that's listed as not having answered.
 - Each finding cites two records from those logs, and the later one is lower by more than the tolerance.
 - If any two records in those logs contradict, a finding names both modules, cites the later record, and shows at least as large a drop.
-- The verdict is the one that the table above gives for those logs. So a drop between two of their records is always a rollback.
+- It gives a jump exactly when two records in those logs make one. That jump is the worst, with ties broken as above, and cites two records that the named modules sent.
+- The verdict is the one that the table above gives for those logs and reasons. So a drop between two of their records is always a rollback, and nothing else is: neither a malformed reply nor a jump causes or hides a finding among those logs.
+- It's never clean if a reply that came in time was malformed, or if two records in those logs are further apart, either way, than the tolerance and a drive at 360 km/h can explain.
 
 It's also proved that:
 - A list of modules is refused for a duplicate exactly when it has one, and then none is asked. The error names a module that's listed twice.
@@ -93,7 +95,7 @@ It's also proved that:
 
 **Checked on every call:** the deadlines, the window and the tolerance that you pass.
 
-**Checked on every reply:** no mileage is negative, and every timestamp is inside the window. A reply that fails is listed as malformed, and it's proved that no such record gets into the report. It's only tested that this check refuses no good log.
+**Checked on every reply:** no mileage is negative, and every timestamp is inside the window. A reply that fails is listed as malformed and its whole log is left out, and it's proved that no such record gets into the report. It's only tested that this check refuses no good log.
 
 **Only tested:**
 - That the modules are asked at once, so that the call waits only as long as the slowest one, and that they're reported in the order you listed them. Generated vehicles are compared with a plain model for these.

@@ -9,7 +9,8 @@ pub data Record {
   mileage: Int,
 }
 
-// How far a later record may read below an earlier one, in tenths of a kilometer.
+// How far a later record may read below an earlier one, or above what a vehicle could have driven
+// since then, in tenths of a kilometer.
 pub type Tolerance = Int where it >= 0
 
 // The records that one module sent.
