@@ -1,7 +1,7 @@
 # Notes
 
 ## Open questions
-None.
+- **Can a module be wound back between two of its records that have the same second?** Rule 9 takes it that it can't. Say that the engine reads 200.0 km, and a second later the cluster logs 100.5 km, is wound back by 0.5 km and logs 100.0 km. Records in one second are taken lowest first, so the least mileage is 200.5 km, though the vehicle may have gone only 200.0 km. The logs can't show which came first, so the figures follow the ticket's order. Each such second can add at most the tolerance, since a wider gap makes the module erratic.
 
 ## Rules that must always hold
 1. **No silent module is accused.** A module that timed out, sent a malformed reply or couldn't be reached is never named in a finding.
@@ -12,10 +12,20 @@ None.
 6. **One bad module doesn't spoil the inspection.** The modules are asked at once. One that hangs costs only its own answer and its own deadline. One that sends nonsense also costs the clean verdict, but never another module's answer or a finding. The limit is that an inspection runs on the caller's thread, which a `Bus` that blocks, a huge log or the caller's other work can hold past a deadline. An answer that's waiting when the thread comes free is used, even if it came late, and a read that needed the thread meanwhile may time out.
 7. **The worst jump is shown.** The report gives a jump exactly when there is one, whatever the verdict. It's the worst, and cites two records that the named modules sent.
 8. **Doubt is no accusation.** Neither a malformed reply nor a jump ever causes or hides a finding. The findings are those of the logs that were accepted, and with none the verdict isn't rollback.
+9. **No figure is overstated.** If the steady modules count exactly, on exact clocks, and are only ever wound back, then each is short by at least its loss, and the vehicle has gone at least the least mileage.
+10. **Every low record is explained.** Each is in exactly one setback, and each setback's evidence is one of the report's findings. So a rollback always has a setback or an erratic module.
+11. **Only steady modules count.** A module that's erratic or didn't answer is never named in a setback, and never changes a figure.
 
 ## Other rules
 - A lower and a higher record make a *jump* if the higher has the same or a later timestamp, and is higher by more than the tolerance plus a tenth of a kilometer for each second between them (360 km/h). They may be from one module or two.
 - The worst jump is the one that passes its limit by the most. Ties go to the earliest lower record, then the earliest higher record, then the first-listed module for the lower, and then for the higher.
+- A module is *erratic* if two of its own records make a jump, and the others that answered are *steady*. Setbacks and the least mileage use only steady modules' records, and only findings that name no erratic module.
+- A module's records are taken in order of time, lowest first within one second. One is *low* if it's the later record of a finding, and also a *fall* if it's below the record just before it by more than the tolerance.
+- A *setback* begins at a module's first low record and at each later fall, and holds its low records, counting repeats, until the next begins. Setbacks come in order of their first low record's timestamp, and ties go to the first-listed module.
+- A setback's *evidence* is the finding with the largest drop among its low records. Ties go to the earliest low record, then the first-listed module for the earlier record.
+- A setback's *loss* is its evidence's drop or, if more, the loss of the module's previous setback plus the size of its own fall.
+- The *least mileage* is the highest record or, if more, the most that a module's last record and its last setback's loss add up to. With no record there's none.
+- A loss or a least mileage above 9223372036854775807 is given as that number.
 - One implausible record makes a reply malformed, and its whole log is left out. So none of its records is in a finding or a jump.
 - Clocks are taken as exact, and the tolerance is only for distance.
 - Records with the same timestamp never contradict, but they can make a jump.
