@@ -70,6 +70,11 @@ pub fn find_worst(logs: [ModuleLog], tolerance: Tolerance) -> Jump? {
   Jump { lower: first_to_send(logs, lower), higher: first_to_send(logs, higher) }
 }
 
+// Returns the modules that have a jump between two of their own records.
+pub fn find_erratic(logs: [ModuleLog], tolerance: Tolerance) -> List<Text> {
+  logs.filter_map(log => worst_pair(log.records, tolerance).map(_ => copy log.module))
+}
+
 // How far a record is ahead of a vehicle that has driven at top speed since 1970. A pair passes its
 // limit by as much as this grows from the lower record to the higher, less the tolerance.
 fn lead(record: Record) -> i128 { i128(record.mileage) - record.timestamp }

@@ -26,6 +26,9 @@ pub type Verdict =
 
 pub data Report {
   verdict: Verdict,
+  // The modules with a jump between two of their own records, in the order they were listed. The
+  // others that answered are steady.
+  erratic: List<Text>,
   // The suspect pairs. A record that reads too low is here once for each module that contradicts
   // it, beside that module's highest earlier record.
   findings: List<Finding>,
@@ -135,7 +138,10 @@ pub fn judge(replies: [Reply], tolerance: Tolerance) -> Report {
     :inconclusive
   }
 
-  found = Report { verdict, findings, jump: worst_jump, answered, unanswered }
+  // With no jump at all there's none within one log, so most vehicles are spared that search.
+  erratic: List<Text> = if worst_jump is none { [] } else { jump.find_erratic(answered, tolerance) }
+
+  found = Report { verdict, erratic, findings, jump: worst_jump, answered, unanswered }
 
   // The verdict's proof is slow without this step.
   prove if found.findings.first() is some(finding) {

@@ -65,3 +65,19 @@ test "a jump is given whatever else decides the verdict" {
   report = judge([sent("cluster", 1, mileages), silent("engine", each(Reason.all))], 10)
   expect report.verdict == verdict and report.jump is not none
 }
+
+test "a module is erratic only if the jump is between its own records" {
+  report = judge([sent("cluster", 1, [100, 111]), sent("engine", 1, [900, 100])], 10)
+  expect report.jump is not none and report.erratic.is_empty()
+  expect judge([sent("cluster", 1, [100, 112])], 10).erratic == ["cluster"]
+  expect judge([sent("cluster", 1, [100, 112])], 11).erratic.is_empty()
+}
+
+test "every erratic module is given in the order listed, and not just the one with the worst jump" {
+  replies = [
+    sent("engine", 1, [100, 200]),
+    sent("cluster", 1, [100, 101]),
+    sent("body", 1, [100, 900]),
+  ]
+  expect judge(replies, 10).erratic == ["engine", "body"]
+}

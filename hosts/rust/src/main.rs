@@ -78,6 +78,9 @@ fn write_report(out: &mut impl Write, report: &Report) -> io::Result<()> {
         Verdict::Inconclusive => "inconclusive",
     };
     writeln!(out, "verdict: {verdict}")?;
+    for module in &report.erratic {
+        writeln!(out, "erratic: {module}")?;
+    }
     for finding in &report.findings {
         writeln!(out, "suspect: {}, then {}", show(&finding.earlier), show(&finding.later))?;
     }

@@ -74,6 +74,7 @@ answered: engine (records: 1)
 fn a_jump_is_printed_after_the_suspects() {
     let expected = "\
 verdict: rollback
+erratic: a
 suspect: a 90.0 km at 2, then a 10.2 km at 3
 jump: a 10.0 km at 1, then a 90.0 km at 2
 answered: a (records: 3)
