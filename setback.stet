@@ -1,0 +1,91 @@
+// Sums up a vehicle's findings as which module lost distance, when, and how much.
+
+import ./rollback { Finding, ModuleLog, Reading, Record, Tolerance }
+
+// A run of one module's low records, which are those that a finding cites as its later record. It
+// begins at the module's first, or at a fall: a record that's below the one just before it by more
+// than the tolerance.
+pub data Setback {
+  module: Text,
+  // How many low records it holds, counting repeats.
+  low_records: Int,
+  // The timestamp of the record just before its first low record, if that's a fall.
+  fell_after: Int?,
+  // The timestamp of its first low record.
+  behind_by: Int,
+  // The finding with the largest drop among its low records. Ties go to the earliest low record,
+  // and then to the first-listed module for the earlier record.
+  evidence: Finding,
+  // How far the module is short in all by then, in tenths of a kilometer. It includes the module's
+  // earlier setbacks, so don't add them up. It stops at the largest 64-bit number.
+  loss: Int,
+}
+
+// Returns the setbacks in order of their first low record's timestamp. Ties go to the first-listed
+// module.
+pub fn find_setbacks(logs: [ModuleLog], tolerance: Tolerance) -> List<Setback> {
+  peaks =
+    logs.map(log => ModuleLog { module: log.module, records: rollback.find_peaks(log.records) })
+  var setbacks = logs.flat_map(log => setbacks_of(log, peaks, tolerance))
+  setbacks.sort_by_int(setback => setback.behind_by)
+  setbacks
+}
+
+fn setbacks_of(log: ModuleLog, peaks: [ModuleLog], tolerance: Tolerance) -> List<Setback> {
+  in_order = log.records.sorted_by(record => (record.timestamp, record.mileage))
+
+  var setbacks = List<Setback>()
+  for at, record in in_order {
+    earlier = highest_witness(peaks, record, tolerance) else continue
+    finding = Finding { earlier, later: Reading { module: log.module, record } }
+    gap = drop(earlier.record, record)
+
+    if in_order[..at].last() is some(before) and drop(before, record) > tolerance {
+      lost_before = setbacks.last()?.loss else 0
+      setbacks.push(begin(finding, before.timestamp, max(gap, lost_before + drop(before, record))))
+    } else if edit setbacks.last() is some(current) {
+      current.low_records += 1
+      if gap > drop(current.evidence.earlier.record, current.evidence.later.record) {
+        current.evidence = finding
+        current.loss = max(current.loss, capped(gap))
+      }
+    } else {
+      setbacks.push(begin(finding, none, gap))
+    }
+  }
+
+  setbacks
+}
+
+fn begin(take evidence: Finding, fell_after: Int?, loss: i128) -> Setback {
+  Setback {
+    module: evidence.later.module,
+    low_records: 1,
+    fell_after,
+    behind_by: evidence.later.record.timestamp,
+    evidence,
+    loss: capped(loss),
+  }
+}
+
+// Returns the earlier record of the finding that shows the largest drop to `record`, if it's low.
+// Ties go to the first-listed module.
+fn highest_witness(peaks: [ModuleLog], record: Record, tolerance: Tolerance) -> Reading? {
+  var highest: Reading? = none
+  for witness in peaks {
+    peak = rollback.contradicting_peak(witness.records, record, tolerance) else continue
+    if highest is some(other) and other.record.mileage >= peak.mileage { continue }
+    highest = Reading { module: witness.module, record: peak }
+  }
+
+  highest
+}
+
+fn drop(from: Record, to: Record) -> i128 { i128(from.mileage) - to.mileage }
+
+// A figure that's too large for an Int is given as the largest one.
+fn capped(tenths: i128) -> Int {
+  proved require tenths >= Int.min_value()
+
+  Int(min(tenths, i128(Int.max_value())))
+}

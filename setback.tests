@@ -1,0 +1,125 @@
+type Entries = List<(Int, Int)>
+
+// Each log's module is named for its position.
+fn logs_of(entries: [Entries]) -> List<ModuleLog> {
+  List.filled_by(entries.size, at => ModuleLog {
+    module: "{at}",
+    records: entries[at].map(((timestamp, mileage)) => Record { timestamp, mileage }),
+  })
+}
+
+// Writes each setback as "module when, low records, loss: evidence", where a record is written as
+// "module@timestamp".
+fn setbacks_in(entries: [Entries], tolerance: Tolerance = 10) -> List<Text> {
+  find_setbacks(logs_of(entries), tolerance).map(setback => {
+    time = if setback.fell_after is some(before) { "fell {before} to" } else { "behind by" }
+    evidence = "{show(setback.evidence.earlier)} > {show(setback.evidence.later)}"
+    "{setback.module} {time} {setback.behind_by}, {setback.low_records} low, lost {setback.loss}: {evidence}"
+  })
+}
+
+fn show(reading: Reading) -> Text { "{reading.module}@{reading.record.timestamp}" }
+
+test "logs with no finding have no setback" {
+  expect setbacks_in([]).is_empty()
+  expect setbacks_in([[], [(0, 500), (1, 490)], [(1, 900)]]).is_empty()
+}
+
+test "a fall has to be more than the tolerance" {
+  expect setbacks_in([[(0, 900)], [(1, 500), (2, 490)]])
+    == ["1 behind by 1, 2 low, lost 410: 0@0 > 1@2"]
+  expect setbacks_in([[(0, 900)], [(1, 500), (2, 489)]])
+    == ["1 behind by 1, 1 low, lost 400: 0@0 > 1@1", "1 fell 1 to 2, 1 low, lost 411: 0@0 > 1@2"]
+}
+
+test "small drops add up to a setback with no fall" {
+  expect setbacks_in([[(1, 500), (2, 492), (3, 484)]])
+    == ["0 behind by 3, 1 low, lost 16: 0@1 > 0@3"]
+}
+
+test "a loss is carried to the next fall, though the module caught up in between" {
+  expect setbacks_in([[(0, 500), (1, 400), (2, 900), (3, 850)]])
+    == ["0 fell 0 to 1, 1 low, lost 100: 0@0 > 0@1", "0 fell 2 to 3, 1 low, lost 150: 0@2 > 0@3"]
+}
+
+test "a setback goes on past records that aren't low, and counts repeats" {
+  expect setbacks_in([[(1, 100), (1, 100), (2, 500), (4, 500)], [(0, 200), (3, 700)]])
+    == ["0 behind by 1, 3 low, lost 200: 1@3 > 0@4"]
+}
+
+test "records in one second are taken lowest first" {
+  expect setbacks_in([[(1, 105), (1, 100), (0, 500), (0, 495), (2, 94)]])
+    == ["0 fell 0 to 1, 2 low, lost 400: 0@0 > 0@1", "0 fell 1 to 2, 1 low, lost 411: 0@0 > 0@2"]
+}
+
+test "a tie for the evidence goes to the earliest low record, and then the first-listed module" {
+  expect setbacks_in([[(2, 600)], [(0, 500)], [(1, 100), (3, 200)]])
+    == ["2 behind by 1, 2 low, lost 400: 1@0 > 2@1"]
+  expect setbacks_in([[(2, 500), (1, 500)], [(0, 500)], [(3, 100)]])
+    == ["2 behind by 3, 1 low, lost 400: 0@1 > 2@3"]
+}
+
+test "a loss stops at the largest number" {
+  top = Int.max_value()
+  losses = find_setbacks(logs_of([[(0, top), (1, 1), (2, top), (3, 0), (4, top), (5, 0)]]), 10)
+  expect losses.map(setback => setback.loss) == [top - 1, top, top]
+}
+
+// The setbacks as the rules word them, worked out from the findings.
+fn plain_setbacks(logs: [ModuleLog], tolerance: Tolerance) -> List<Setback> {
+  findings = rollback.find_rollbacks(logs, tolerance)
+
+  var all = List<Setback>()
+  for log in logs {
+    records = log.records.sorted_by(record => (record.timestamp, record.mileage))
+    own = findings.filter(finding => finding.later.module == log.module)
+
+    // Each run has the record that it fell from, if any, and its low records.
+    var runs = List<(Record?, List<Record>)>()
+    for at, record in records {
+      if not own.any(finding => finding.later.record == record) { continue }
+      is_fall = at > 0 and record.mileage < records[at - 1].mileage - tolerance
+      if is_fall {
+        runs.push((records[at - 1], []))
+      } else if runs.is_empty() {
+        runs.push((none, []))
+      }
+
+      runs[runs.size - 1].1.push(record)
+    }
+
+    var loss = 0
+    for (fell_from, low) in runs {
+      evidence = own.filter(finding => low.has(finding.later.record)).min_by(finding => {
+        (-plain_drop(finding), finding.later.record.timestamp, finding.earlier.module[..])
+      }) else panic("a low record has a finding")
+
+      fall = fell_from.map(before => before.mileage - low[0].mileage) else 0
+      loss = max(plain_drop(evidence), loss + fall)
+      all.push(Setback {
+        module: log.module,
+        low_records: low.size,
+        fell_after: fell_from?.timestamp,
+        behind_by: low[0].timestamp,
+        evidence,
+        loss,
+      })
+    }
+  }
+
+  all.sorted_by(setback => (setback.behind_by, setback.module[..]))
+}
+
+fn plain_drop(finding: Finding) -> Int {
+  finding.earlier.record.mileage - finding.later.record.mileage
+}
+
+// With so few values, ties and drops of just the tolerance are common.
+type Small = Int where 0 <= it <= 7
+
+test "the setbacks are those of a plain model" (entries: [List<(Small, Small)>; 3]) {
+  logs = logs_of(entries.map(log => log.map(((at, tenths)) => (Int(at), Int(tenths)))))
+  for tolerance in 0..=3 {
+    expect find_setbacks(logs, tolerance) == plain_setbacks(logs, tolerance)
+  }
+}
