@@ -2,6 +2,7 @@
 
 import ./jump { Jump }
 import ./rollback { Finding, ModuleLog, Record, Tolerance }
+import ./setback { Setback }
 
 // Why a module gave no usable log. None of these is evidence of a rollback, but a malformed reply
 // rules out a clean verdict, since the log that's left out may have shown one.
@@ -29,6 +30,9 @@ pub data Report {
   // The modules with a jump between two of their own records, in the order they were listed. The
   // others that answered are steady.
   erratic: List<Text>,
+  // Which module lost distance, when and how much, in order of time. Only steady modules' records
+  // count.
+  setbacks: List<Setback>,
   // The suspect pairs. A record that reads too low is here once for each module that contradicts
   // it, beside that module's highest earlier record.
   findings: List<Finding>,
@@ -140,8 +144,10 @@ pub fn judge(replies: [Reply], tolerance: Tolerance) -> Report {
 
   // With no jump at all there's none within one log, so most vehicles are spared that search.
   erratic: List<Text> = if worst_jump is none { [] } else { jump.find_erratic(answered, tolerance) }
+  steady = answered.filter(log => not erratic.has(log.module))
+  setbacks = setback.find_setbacks(steady, tolerance)
 
-  found = Report { verdict, erratic, findings, jump: worst_jump, answered, unanswered }
+  found = Report { verdict, erratic, setbacks, findings, jump: worst_jump, answered, unanswered }
 
   // The verdict's proof is slow without this step.
   prove if found.findings.first() is some(finding) {

@@ -12,7 +12,7 @@ use std::{env, fs};
 
 use inspector::{SimulatedModule, SimulatedVehicle};
 use stet_odometer::{
-    inspect, stet, Module, Reading, Reason, Report, Verdict, Window, DEFAULT_TOLERANCE,
+    inspect, stet, Module, Reading, Reason, Report, Setback, Verdict, Window, DEFAULT_TOLERANCE,
 };
 
 type Result<T> = std::result::Result<T, Box<dyn Error>>;
@@ -81,6 +81,9 @@ fn write_report(out: &mut impl Write, report: &Report) -> io::Result<()> {
     for module in &report.erratic {
         writeln!(out, "erratic: {module}")?;
     }
+    for setback in &report.setbacks {
+        write_setback(out, setback)?;
+    }
     for finding in &report.findings {
         writeln!(out, "suspect: {}, then {}", show(&finding.earlier), show(&finding.later))?;
     }
@@ -101,7 +104,24 @@ fn write_report(out: &mut impl Write, report: &Report) -> io::Result<()> {
     Ok(())
 }
 
+fn write_setback(out: &mut impl Write, setback: &Setback) -> io::Result<()> {
+    let Setback { module, low_records, fell_after, behind_by, evidence, loss } = setback;
+    let when = match fell_after {
+        Some(before) => format!("fell between {before} and {behind_by}"),
+        None => format!("was behind by {behind_by}"),
+    };
+    let loss = distance(*loss);
+    writeln!(
+        out,
+        "setback: {module} {when}, short by at least {loss} (low records: {low_records})"
+    )?;
+    writeln!(out, "evidence: {}, then {}", show(&evidence.earlier), show(&evidence.later))
+}
+
 fn show(Reading { module, record }: &Reading) -> String {
-    let (km, tenths) = (record.mileage / 10, record.mileage % 10);
-    format!("{module} {km}.{tenths} km at {}", record.timestamp)
+    format!("{module} {} at {}", distance(record.mileage), record.timestamp)
+}
+
+fn distance(tenths: i64) -> String {
+    format!("{}.{} km", tenths / 10, tenths % 10)
 }

@@ -20,6 +20,8 @@ fn run_on(name: &str, contents: &str) -> (i32, String, String) {
 fn a_vehicle_that_was_wound_back() {
     let expected = "\
 verdict: rollback
+setback: cluster fell between 1704067200 and 1751328000, short by at least 52674.9 km (low records: 1)
+evidence: engine 143187.6 km at 1735689600, then cluster 90512.7 km at 1751328000
 suspect: cluster 118045.0 km at 1704067200, then cluster 90512.7 km at 1751328000
 suspect: engine 143187.6 km at 1735689600, then cluster 90512.7 km at 1751328000
 answered: cluster (records: 3)
@@ -81,6 +83,32 @@ answered: a (records: 3)
 ";
     let file = "window 0 9\nmodule a 60000 0\n1 100\n2 900\n3 102";
     assert_eq!(run_on("spike", file), (1, expected.into(), "".into()));
+}
+
+#[test]
+fn erratic_modules_and_both_forms_of_setback_come_right_after_the_verdict() {
+    let file = "\
+window 0 9000
+module body 60000 0
+8000 1000
+8000 9000
+module cluster 60000 0
+2000 500
+0 700
+module airbag 60000 0
+1000 600
+3000 601
+";
+    let expected = "\
+verdict: rollback
+erratic: body
+setback: airbag was behind by 1000, short by at least 10.0 km (low records: 2)
+evidence: cluster 70.0 km at 0, then airbag 60.0 km at 1000
+setback: cluster fell between 0 and 2000, short by at least 20.0 km (low records: 1)
+evidence: cluster 70.0 km at 0, then cluster 50.0 km at 2000
+";
+    let (code, output, _) = run_on("setbacks", file);
+    assert_eq!((code, output.split_once("suspect: ").unwrap().0), (1, expected));
 }
 
 #[test]

@@ -1,0 +1,153 @@
+//! Tests what a report says was wound back, when and by how much, across the real binding.
+use stet_odometer::*;
+
+const T: i64 = 1_750_000_000;
+const WINDOW: Window = Window { earliest: 1_577_836_800, latest: 1_800_000_000 };
+const NAMES: [&str; 3] = ["cluster", "engine", "body"];
+
+/// A day, and a mileage in tenths of a kilometer.
+type Entry = (i64, i64);
+
+/// Has a log for each module, in the order of `NAMES`.
+struct Vehicle(Vec<Vec<Record>>);
+
+impl Bus for Vehicle {
+    async fn read_log(&self, name: String, _: Window) -> Result<BusReadLog, stet::BoxError> {
+        Ok(BusReadLog::Records(self.0[NAMES.iter().position(|it| *it == name).unwrap()].clone()))
+    }
+}
+
+impl Vehicle {
+    fn inspect(&self) -> Report {
+        let deadline = stet::Micros(60_000_000);
+        let modules = NAMES.map(|name| Module { name: name.into(), deadline });
+        stet::block_on(inspect(&modules[..self.0.len()], &WINDOW, 10, self)).unwrap()
+    }
+}
+
+fn day(n: i64) -> i64 {
+    T + 86_400 * n
+}
+
+fn record((n, mileage): Entry) -> Record {
+    Record { timestamp: day(n), mileage }
+}
+
+fn reading(module: &str, entry: Entry) -> Reading {
+    Reading { module: module.into(), record: record(entry) }
+}
+
+fn cluster(entry: Entry) -> Reading {
+    reading("cluster", entry)
+}
+
+fn engine(entry: Entry) -> Reading {
+    reading("engine", entry)
+}
+
+fn ask(cluster: &[Entry], engine: &[Entry]) -> Report {
+    Vehicle([cluster, engine].map(|log| log.iter().copied().map(record).collect()).into()).inspect()
+}
+
+/// A setback of the module that sent `later`, with no fall.
+fn behind(by: i64, low_records: i64, loss: i64, earlier: Reading, later: Reading) -> Setback {
+    let module = later.module.clone();
+    let evidence = Finding { earlier, later };
+    Setback { module, low_records, fell_after: None, behind_by: day(by), evidence, loss }
+}
+
+fn fell(days: [i64; 2], low_records: i64, loss: i64, earlier: Reading, later: Reading) -> Setback {
+    Setback { fell_after: Some(day(days[0])), ..behind(days[1], low_records, loss, earlier, later) }
+}
+
+#[track_caller]
+fn check(report: &Report, erratic: &[&str], setbacks: &[Setback]) {
+    assert_eq!(report.erratic, erratic);
+    assert_eq!(report.setbacks, setbacks);
+}
+
+#[test]
+fn a_second_fall_adds_to_the_loss_unless_the_evidence_shows_more() {
+    let twice = [(0, 100_000), (2, 71_000), (4, 72_000), (5, 72_500), (6, 63_000), (8, 64_000)];
+    let first = || fell([0, 2], 3, 29_900, engine((3, 101_900)), cluster((4, 72_000)));
+
+    let second = fell([5, 6], 2, 39_400, engine((3, 101_900)), cluster((6, 63_000)));
+    check(&ask(&twice, &[(1, 100_500), (3, 101_900)]), &[], &[first(), second]);
+
+    let second = fell([5, 6], 2, 46_000, engine((7, 110_000)), cluster((8, 64_000)));
+    check(&ask(&twice, &[(1, 100_500), (3, 101_900), (7, 110_000)]), &[], &[first(), second]);
+}
+
+#[test]
+fn ties_go_to_the_first_listed_module() {
+    let report = ask(&[(4, 120_000), (2, 70_000), (0, 100_000)], &[(0, 100_000), (2, 70_000)]);
+    let setbacks = [cluster((2, 70_000)), engine((2, 70_000))]
+        .map(|later| fell([0, 2], 1, 30_000, cluster((0, 100_000)), later));
+    check(&report, &[], &setbacks);
+}
+
+#[test]
+fn a_module_that_lags_has_a_setback_with_no_fall() {
+    let with_engine = |log| ask(&[(0, 100_000), (2, 100_100), (4, 100_200)], log);
+
+    let setback = behind(2, 2, 9800, engine((3, 110_000)), cluster((4, 100_200)));
+    check(&with_engine(&[(1, 105_000), (3, 110_000)]), &[], &[setback]);
+
+    let setback = behind(2, 1, 11, engine((1, 100_111)), cluster((2, 100_100)));
+    check(&with_engine(&[(1, 100_111)]), &[], &[setback]);
+
+    let report = with_engine(&[(1, 100_110)]);
+    assert_eq!(report.verdict, Verdict::Clean);
+    check(&report, &[], &[]);
+}
+
+#[test]
+fn an_erratic_module_keeps_its_findings_and_changes_no_figure() {
+    let spike = (1, 16_777_215);
+    let wild = [(0, 100_000), spike, (3, 101_500)];
+
+    let report = ask(&[(0, 100_000), (2, 101_000)], &wild);
+    let findings = [cluster((2, 101_000)), engine((3, 101_500))]
+        .map(|later| Finding { earlier: engine(spike), later });
+    assert_eq!(report.verdict, Verdict::Rollback);
+    assert_eq!(report.findings, findings);
+    assert_eq!(report.jump, Some(Jump { lower: cluster((0, 100_000)), higher: engine(spike) }));
+    check(&report, &["engine"], &[]);
+
+    let setback = fell([0, 2], 1, 29_000, cluster((0, 100_000)), cluster((2, 71_000)));
+    check(&ask(&[(0, 100_000), (2, 71_000)], &wild), &["engine"], &[setback]);
+}
+
+#[test]
+fn a_jump_between_modules_makes_neither_erratic() {
+    let report = ask(&[(0, 900_000)], &[(0, 1_430_000)]);
+    assert_eq!((report.verdict, report.jump.is_some()), (Verdict::Inconclusive, true));
+    check(&report, &[], &[]);
+}
+
+#[test]
+fn a_figure_stops_at_the_largest_number() {
+    let setback = behind(1, 2, i64::MAX, engine((0, i64::MAX)), cluster((1, 0)));
+    check(&ask(&[(1, 0), (2, 5)], &[(0, i64::MAX)]), &[], &[setback]);
+}
+
+#[test]
+fn a_rollback_in_three_logs_of_a_million_records_is_one_setback() {
+    let at = |i, mileage| Record { timestamp: T + i, mileage };
+    let log = |lost| {
+        (0..1_000_000).map(|i| at(i, 300_000 + i - if i < 500_000 { 0 } else { lost })).collect()
+    };
+    let report = Vehicle(vec![log(300_000), log(0), log(0)]).inspect();
+
+    let [earlier, later] = [at(499_999, 799_999), at(500_000, 500_000)]
+        .map(|record| Reading { module: "cluster".into(), record });
+    let setback = Setback {
+        module: "cluster".into(),
+        low_records: 500_000,
+        fell_after: Some(1_750_499_999),
+        behind_by: 1_750_500_000,
+        evidence: Finding { earlier, later },
+        loss: 299_999,
+    };
+    check(&report, &[], &[setback]);
+}
