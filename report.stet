@@ -33,6 +33,9 @@ pub data Report {
   // Which module lost distance, when and how much, in order of time. Only steady modules' records
   // count.
   setbacks: List<Setback>,
+  // How far the vehicle has gone at least, in tenths of a kilometer, if a steady module sent a
+  // record. It stops at the largest 64-bit number.
+  least_mileage: Int?,
   // The suspect pairs. A record that reads too low is here once for each module that contradicts
   // it, beside that module's highest earlier record.
   findings: List<Finding>,
@@ -146,8 +149,18 @@ pub fn judge(replies: [Reply], tolerance: Tolerance) -> Report {
   erratic: List<Text> = if worst_jump is none { [] } else { jump.find_erratic(answered, tolerance) }
   steady = answered.filter(log => not erratic.has(log.module))
   setbacks = setback.find_setbacks(steady, tolerance)
+  least_mileage = setback.least_mileage(steady, setbacks)
 
-  found = Report { verdict, erratic, setbacks, findings, jump: worst_jump, answered, unanswered }
+  found = Report {
+    verdict,
+    erratic,
+    setbacks,
+    least_mileage,
+    findings,
+    jump: worst_jump,
+    answered,
+    unanswered,
+  }
 
   // The verdict's proof is slow without this step.
   prove if found.findings.first() is some(finding) {

@@ -81,3 +81,17 @@ test "every erratic module is given in the order listed, and not just the one wi
   ]
   expect judge(replies, 10).erratic == ["engine", "body"]
 }
+
+test "a module that's erratic or silent changes no figure" {
+  steady = [sent("cluster", 1, [900, 500, 505]), sent("engine", 2, [700])]
+  other = each(sent("body", 0, [5000, 0, 9000]), silent("body", each(Reason.all)))
+  (alone, report) = (judge(steady, 10), judge([other].list() + steady, 10))
+  expect report.setbacks == alone.setbacks and report.setbacks.size == 2
+  expect report.least_mileage == 905
+}
+
+test "with only erratic modules, a rollback has no figures" {
+  report = judge([sent("cluster", 1, [100, 900, 100])], 10)
+  expect report.verdict == :rollback and report.erratic == ["cluster"]
+  expect report.setbacks.is_empty() and report.least_mileage is none
+}

@@ -81,6 +81,18 @@ fn highest_witness(peaks: [ModuleLog], record: Record, tolerance: Tolerance) -> 
   highest
 }
 
+// Returns how far the vehicle has gone at least, or none if there's no record.
+pub fn least_mileage(logs: [ModuleLog], setbacks: [Setback]) -> Int? {
+  logs.filter_map(log => least_shown_by(log, setbacks)).max()
+}
+
+fn least_shown_by(log: ModuleLog, setbacks: [Setback]) -> Int? {
+  highest = try log.records.max_by(record => record.mileage)
+  last = try log.records.max_by(record => (record.timestamp, record.mileage))
+  loss = setbacks.last_where(setback => setback.module == log.module)?.loss else 0
+  max(highest.mileage, last.mileage.saturating_add(loss))
+}
+
 fn drop(from: Record, to: Record) -> i128 { i128(from.mileage) - to.mileage }
 
 // A figure that's too large for an Int is given as the largest one.

@@ -65,6 +65,31 @@ test "a loss stops at the largest number" {
   expect losses.map(setback => setback.loss) == [top - 1, top, top]
 }
 
+fn least_in(entries: [Entries]) -> Int? {
+  logs = logs_of(entries)
+  least_mileage(logs, find_setbacks(logs, 10))
+}
+
+test "there's a least mileage if there's a record" {
+  expect least_in([]) is none and least_in([[], []]) is none
+  expect least_in([[], [(0, 0)]]) == 0
+}
+
+test "the least mileage is the highest record, even if that isn't the last" {
+  expect least_in([[(0, 500), (1, 495)], [(1, 490)]]) == 500
+}
+
+test "the least mileage adds a module's last loss to its last record" {
+  expect least_in([[(4, 860), (4, 870), (0, 500), (1, 400), (2, 900), (3, 850)]]) == 870 + 150
+  expect least_in([[(0, 500), (1, 400), (3, 450)], [(0, 500), (2, 300), (4, 320)]]) == 450 + 100
+}
+
+test "the least mileage stops at the largest number" {
+  top = Int.max_value()
+  (last, least) = each((1, top - 1), (2, top), (3, top))
+  expect least_in([[(0, top - 2), (1, 0), (2, last)]]) == least
+}
+
 // The setbacks as the rules word them, worked out from the findings.
 fn plain_setbacks(logs: [ModuleLog], tolerance: Tolerance) -> List<Setback> {
   findings = rollback.find_rollbacks(logs, tolerance)
@@ -114,12 +139,27 @@ fn plain_drop(finding: Finding) -> Int {
   finding.earlier.record.mileage - finding.later.record.mileage
 }
 
+fn plain_least_mileage(logs: [ModuleLog], setbacks: [Setback]) -> Int? {
+  var figures = logs.flat_map(log => log.records.map(record => record.mileage))
+  for log in logs {
+    setback = setbacks.filter(setback => setback.module == log.module).last() else continue
+    entries = log.records.map(record => (record.timestamp, record.mileage)).sorted()
+    figures.push(entries[entries.size - 1].1 + setback.loss)
+  }
+
+  figures.max()
+}
+
 // With so few values, ties and drops of just the tolerance are common.
 type Small = Int where 0 <= it <= 7
 
-test "the setbacks are those of a plain model" (entries: [List<(Small, Small)>; 3]) {
+test "the setbacks and the least mileage are those of a plain model" (
+  entries: [List<(Small, Small)>; 3],
+) {
   logs = logs_of(entries.map(log => log.map(((at, tenths)) => (Int(at), Int(tenths)))))
   for tolerance in 0..=3 {
-    expect find_setbacks(logs, tolerance) == plain_setbacks(logs, tolerance)
+    setbacks = find_setbacks(logs, tolerance)
+    expect setbacks == plain_setbacks(logs, tolerance)
+    expect least_mileage(logs, setbacks) == plain_least_mileage(logs, setbacks)
   }
 }

@@ -84,6 +84,9 @@ fn write_report(out: &mut impl Write, report: &Report) -> io::Result<()> {
     for setback in &report.setbacks {
         write_setback(out, setback)?;
     }
+    if let Some(least) = report.least_mileage {
+        writeln!(out, "least mileage: {}", distance(least))?;
+    }
     for finding in &report.findings {
         writeln!(out, "suspect: {}, then {}", show(&finding.earlier), show(&finding.later))?;
     }

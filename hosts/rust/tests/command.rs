@@ -22,6 +22,7 @@ fn a_vehicle_that_was_wound_back() {
 verdict: rollback
 setback: cluster fell between 1704067200 and 1751328000, short by at least 52674.9 km (low records: 1)
 evidence: engine 143187.6 km at 1735689600, then cluster 90512.7 km at 1751328000
+least mileage: 143187.6 km
 suspect: cluster 118045.0 km at 1704067200, then cluster 90512.7 km at 1751328000
 suspect: engine 143187.6 km at 1735689600, then cluster 90512.7 km at 1751328000
 answered: cluster (records: 3)
@@ -35,6 +36,7 @@ no answer: body (timed out)
 fn an_honest_vehicle() {
     let expected = "\
 verdict: clean
+least mileage: 143187.0 km
 answered: cluster (records: 2)
 answered: engine (records: 2)
 no answer: airbag (timed out)
@@ -47,6 +49,7 @@ fn a_vehicle_with_a_garbled_reply() {
     let file = "window 0 9\nmodule a 60000 0\n1 1\nmodule b 60000 0\n2 2\nmodule c 60000 0\n3 ?#!";
     let expected = "\
 verdict: inconclusive
+least mileage: 0.2 km
 answered: a (records: 1)
 answered: b (records: 1)
 no answer: c (malformed reply)
@@ -65,6 +68,7 @@ module engine 60000 0
 ";
     let expected = "\
 verdict: inconclusive
+least mileage: 143000.0 km
 jump: cluster 90000.0 km at 1750000000, then engine 143000.0 km at 1750000001
 answered: cluster (records: 1)
 answered: engine (records: 1)
@@ -106,6 +110,7 @@ setback: airbag was behind by 1000, short by at least 10.0 km (low records: 2)
 evidence: cluster 70.0 km at 0, then airbag 60.0 km at 1000
 setback: cluster fell between 0 and 2000, short by at least 20.0 km (low records: 1)
 evidence: cluster 70.0 km at 0, then cluster 50.0 km at 2000
+least mileage: 70.1 km
 ";
     let (code, output, _) = run_on("setbacks", file);
     assert_eq!((code, output.split_once("suspect: ").unwrap().0), (1, expected));
@@ -113,8 +118,19 @@ evidence: cluster 70.0 km at 0, then cluster 50.0 km at 2000
 
 #[test]
 fn a_vehicle_with_one_module() {
-    let expected = "verdict: inconclusive\nanswered: a (records: 1)\n";
+    let expected = "verdict: inconclusive\nleast mileage: 0.1 km\nanswered: a (records: 1)\n";
     assert_eq!(run_on("one", "window 0 9\nmodule a 60000 0\n1 1"), (2, expected.into(), "".into()));
+}
+
+#[test]
+fn a_vehicle_with_no_record_has_no_least_mileage() {
+    let file = "window 0 9\nmodule a 60000 0\nmodule b 60000 0\n0 1430000\n2 -1";
+    let expected = "\
+verdict: inconclusive
+answered: a (records: 0)
+no answer: b (malformed reply)
+";
+    assert_eq!(run_on("empty", file), (2, expected.into(), "".into()));
 }
 
 #[test]

@@ -61,9 +61,10 @@ fn fell(days: [i64; 2], low_records: i64, loss: i64, earlier: Reading, later: Re
 }
 
 #[track_caller]
-fn check(report: &Report, erratic: &[&str], setbacks: &[Setback]) {
+fn check(report: &Report, erratic: &[&str], setbacks: &[Setback], least_mileage: Option<i64>) {
     assert_eq!(report.erratic, erratic);
     assert_eq!(report.setbacks, setbacks);
+    assert_eq!(report.least_mileage, least_mileage);
 }
 
 #[test]
@@ -72,10 +73,11 @@ fn a_second_fall_adds_to_the_loss_unless_the_evidence_shows_more() {
     let first = || fell([0, 2], 3, 29_900, engine((3, 101_900)), cluster((4, 72_000)));
 
     let second = fell([5, 6], 2, 39_400, engine((3, 101_900)), cluster((6, 63_000)));
-    check(&ask(&twice, &[(1, 100_500), (3, 101_900)]), &[], &[first(), second]);
+    check(&ask(&twice, &[(1, 100_500), (3, 101_900)]), &[], &[first(), second], Some(103_400));
 
     let second = fell([5, 6], 2, 46_000, engine((7, 110_000)), cluster((8, 64_000)));
-    check(&ask(&twice, &[(1, 100_500), (3, 101_900), (7, 110_000)]), &[], &[first(), second]);
+    let report = ask(&twice, &[(1, 100_500), (3, 101_900), (7, 110_000)]);
+    check(&report, &[], &[first(), second], Some(110_000));
 }
 
 #[test]
@@ -83,7 +85,7 @@ fn ties_go_to_the_first_listed_module() {
     let report = ask(&[(4, 120_000), (2, 70_000), (0, 100_000)], &[(0, 100_000), (2, 70_000)]);
     let setbacks = [cluster((2, 70_000)), engine((2, 70_000))]
         .map(|later| fell([0, 2], 1, 30_000, cluster((0, 100_000)), later));
-    check(&report, &[], &setbacks);
+    check(&report, &[], &setbacks, Some(150_000));
 }
 
 #[test]
@@ -91,14 +93,14 @@ fn a_module_that_lags_has_a_setback_with_no_fall() {
     let with_engine = |log| ask(&[(0, 100_000), (2, 100_100), (4, 100_200)], log);
 
     let setback = behind(2, 2, 9800, engine((3, 110_000)), cluster((4, 100_200)));
-    check(&with_engine(&[(1, 105_000), (3, 110_000)]), &[], &[setback]);
+    check(&with_engine(&[(1, 105_000), (3, 110_000)]), &[], &[setback], Some(110_000));
 
     let setback = behind(2, 1, 11, engine((1, 100_111)), cluster((2, 100_100)));
-    check(&with_engine(&[(1, 100_111)]), &[], &[setback]);
+    check(&with_engine(&[(1, 100_111)]), &[], &[setback], Some(100_211));
 
     let report = with_engine(&[(1, 100_110)]);
     assert_eq!(report.verdict, Verdict::Clean);
-    check(&report, &[], &[]);
+    check(&report, &[], &[], Some(100_200));
 }
 
 #[test]
@@ -112,23 +114,33 @@ fn an_erratic_module_keeps_its_findings_and_changes_no_figure() {
     assert_eq!(report.verdict, Verdict::Rollback);
     assert_eq!(report.findings, findings);
     assert_eq!(report.jump, Some(Jump { lower: cluster((0, 100_000)), higher: engine(spike) }));
-    check(&report, &["engine"], &[]);
+    check(&report, &["engine"], &[], Some(101_000));
 
     let setback = fell([0, 2], 1, 29_000, cluster((0, 100_000)), cluster((2, 71_000)));
-    check(&ask(&[(0, 100_000), (2, 71_000)], &wild), &["engine"], &[setback]);
+    check(&ask(&[(0, 100_000), (2, 71_000)], &wild), &["engine"], &[setback], Some(100_000));
 }
 
 #[test]
 fn a_jump_between_modules_makes_neither_erratic() {
     let report = ask(&[(0, 900_000)], &[(0, 1_430_000)]);
     assert_eq!((report.verdict, report.jump.is_some()), (Verdict::Inconclusive, true));
-    check(&report, &[], &[]);
+    check(&report, &[], &[], Some(1_430_000));
+}
+
+#[test]
+fn a_malformed_reply_changes_no_figure() {
+    let malformed = [(0, 1_430_000), (2, -1)];
+    let report = ask(&[(0, 900_000)], &malformed);
+    let engine = Unanswered { module: "engine".into(), reason: Reason::Malformed };
+    assert_eq!(report.unanswered, [engine]);
+    check(&report, &[], &[], Some(900_000));
+    check(&ask(&[], &malformed), &[], &[], None);
 }
 
 #[test]
 fn a_figure_stops_at_the_largest_number() {
     let setback = behind(1, 2, i64::MAX, engine((0, i64::MAX)), cluster((1, 0)));
-    check(&ask(&[(1, 0), (2, 5)], &[(0, i64::MAX)]), &[], &[setback]);
+    check(&ask(&[(1, 0), (2, 5)], &[(0, i64::MAX)]), &[], &[setback], Some(i64::MAX));
 }
 
 #[test]
@@ -149,5 +161,5 @@ fn a_rollback_in_three_logs_of_a_million_records_is_one_setback() {
         evidence: Finding { earlier, later },
         loss: 299_999,
     };
-    check(&report, &[], &[setback]);
+    check(&report, &[], &[setback], Some(1_299_999));
 }
