@@ -145,10 +145,15 @@ pub fn judge(replies: [Reply], tolerance: Tolerance) -> Report {
     :inconclusive
   }
 
-  // With no jump at all there's none within one log, so most vehicles are spared that search.
+  // Most vehicles have no jump and no finding, and are spared these two searches.
   erratic: List<Text> = if worst_jump is none { [] } else { jump.find_erratic(answered, tolerance) }
   steady = answered.filter(log => not erratic.has(log.module))
-  setbacks = setback.find_setbacks(steady, tolerance)
+  setbacks: List<Setback> = if findings.is_empty() {
+    []
+  } else {
+    setback.find_setbacks(steady, tolerance)
+  }
+
   least_mileage = setback.least_mileage(steady, setbacks)
 
   found = Report {

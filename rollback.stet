@@ -116,7 +116,7 @@ spec fn covers(peaks: [Record], record: Record) -> Bool {
 }
 
 // Returns the records that set a new highest mileage, in order of time.
-pub fn find_peaks(records: [Record]) -> List<Record> {
+fn find_peaks(records: [Record]) -> List<Record> {
   claim is_rising(result)
   claim every peak in result { records.has(peak) }
   claim every record in records { covers(result, record) }
@@ -137,7 +137,7 @@ pub fn find_peaks(records: [Record]) -> List<Record> {
 }
 
 // Returns the highest of the peaks before `record`, if it contradicts `record`.
-pub fn contradicting_peak(peaks: [Record], record: Record, tolerance: Tolerance) -> Record? {
+fn contradicting_peak(peaks: [Record], record: Record, tolerance: Tolerance) -> Record? {
   proved require is_rising(peaks)
   claim if result is some(found) { peaks.has(found) and contradicts(found, record, tolerance) }
   claim every other in peaks {

@@ -1,5 +1,6 @@
 // Sums up a vehicle's findings as which module lost distance, when, and how much.
 
+import ./peak { Peak }
 import ./rollback { Finding, ModuleLog, Reading, Record, Tolerance }
 
 // A run of one module's low records, which are those that a finding cites as its later record. It
@@ -24,21 +25,30 @@ pub data Setback {
 // Returns the setbacks in order of their first low record's timestamp. Ties go to the first-listed
 // module.
 pub fn find_setbacks(logs: [ModuleLog], tolerance: Tolerance) -> List<Setback> {
-  peaks =
-    logs.map(log => ModuleLog { module: log.module, records: rollback.find_peaks(log.records) })
-  var setbacks = logs.flat_map(log => setbacks_of(log, peaks, tolerance))
+  peaks = peak.find_all(logs)
+  var setbacks = logs.flat_map(log => setbacks_of(log, logs, peaks, tolerance))
   setbacks.sort_by_int(setback => setback.behind_by)
   setbacks
 }
 
-fn setbacks_of(log: ModuleLog, peaks: [ModuleLog], tolerance: Tolerance) -> List<Setback> {
+fn setbacks_of(
+  log: ModuleLog,
+  logs: [ModuleLog],
+  peaks: [Peak],
+  tolerance: Tolerance,
+) -> List<Setback> {
   in_order = log.records.sorted_by(record => (record.timestamp, record.mileage))
 
   var setbacks = List<Setback>()
   for at, record in in_order {
-    earlier = highest_witness(peaks, record, tolerance) else continue
-    finding = Finding { earlier, later: Reading { module: log.module, record } }
-    gap = drop(earlier.record, record)
+    highest = peak.highest_before(peaks, record.timestamp) else continue
+    gap = drop(highest.record, record)
+    if gap <= tolerance { continue }
+
+    finding = Finding {
+      earlier: Reading { module: logs[highest.sender].module, record: highest.record },
+      later: Reading { module: log.module, record },
+    }
 
     if in_order[..at].last() is some(before) and drop(before, record) > tolerance {
       lost_before = setbacks.last()?.loss else 0
@@ -66,19 +76,6 @@ fn begin(take evidence: Finding, fell_after: Int?, loss: i128) -> Setback {
     evidence,
     loss: capped(loss),
   }
-}
-
-// Returns the earlier record of the finding that shows the largest drop to `record`, if it's low.
-// Ties go to the first-listed module.
-fn highest_witness(peaks: [ModuleLog], record: Record, tolerance: Tolerance) -> Reading? {
-  var highest: Reading? = none
-  for witness in peaks {
-    peak = rollback.contradicting_peak(witness.records, record, tolerance) else continue
-    if highest is some(other) and other.record.mileage >= peak.mileage { continue }
-    highest = Reading { module: witness.module, record: peak }
-  }
-
-  highest
 }
 
 // Returns how far the vehicle has gone at least, or none if there's no record.
