@@ -15,6 +15,22 @@ spec fn is_jump(lower: Record, higher: Record, tolerance: Int) -> Bool {
   lower.timestamp <= higher.timestamp and excess(lower, higher, tolerance) > 0
 }
 
+spec fn is_erratic(log: ModuleLog, tolerance: Int) -> Bool {
+  any lower in log.records {
+    any higher in log.records { is_jump(lower, higher, tolerance) }
+  }
+}
+
+// `names` has each erratic module, and no other.
+pub spec fn are_erratic(names: [Text], logs: [ModuleLog], tolerance: Int) -> Bool {
+  (every log in logs {
+    if is_erratic(log, tolerance) { names.has(log.module) }
+  })
+    and every name in names {
+      any log in logs { log.module == name and is_erratic(log, tolerance) }
+    }
+}
+
 pub spec fn has_none(logs: [ModuleLog], tolerance: Int) -> Bool {
   every a in logs {
     every b in logs {
@@ -72,6 +88,8 @@ pub fn find_worst(logs: [ModuleLog], tolerance: Tolerance) -> Jump? {
 
 // Returns the modules that have a jump between two of their own records.
 pub fn find_erratic(logs: [ModuleLog], tolerance: Tolerance) -> List<Text> {
+  claim are_erratic(result, logs, tolerance)
+
   logs.filter_map(log => worst_pair(log.records, tolerance).map(_ => copy log.module))
 }
 

@@ -5,6 +5,7 @@ import tasks
 import ./jump
 import ./report { Outcome, Reply, Report }
 import ./rollback { Record, Tolerance }
+import ./setback
 
 // Whatever a module sends, the inspection has to end in a report.
 must not panic
@@ -132,6 +133,19 @@ export fn inspect(modules: [Module], plausible: Window, tolerance: Tolerance) wa
       and rollback.are_complete(result.findings, result.answered, tolerance)
       and jump.is_worst(result.jump, result.answered, tolerance)
       and result.has_right_verdict(tolerance)
+  }
+
+  claim if succeeds {
+    result.overstates_nothing()
+      and result.explains_findings(tolerance)
+      and result.counts_only_the_steady(tolerance)
+  }
+
+  // The figures come from the steady modules' logs alone, so no other module can change one.
+  claim if succeeds {
+    rollback.are_distinct(result.steady())
+      and result.setbacks == setback.find_setbacks(result.steady(), tolerance)
+      and result.least_mileage == setback.least_mileage(result.steady(), result.setbacks)
   }
 
   // Each log in the report is one that the bus really gave for that module.

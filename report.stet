@@ -91,6 +91,39 @@ pub spec fn Report.has_right_verdict(self, tolerance: Int) -> Bool {
   }
 }
 
+pub spec fn Report.steady(self) -> [ModuleLog] {
+  @answered.filter(log => not @erratic.has(log.module))
+}
+
+// **No figure is overstated.**
+pub spec fn Report.overstates_nothing(self) -> Bool {
+  opaque
+  setback.overstate_nothing(@setbacks, @steady())
+    and setback.is_least_mileage(@least_mileage, @steady())
+}
+
+// **Every low record is explained.**
+pub spec fn Report.explains_findings(self, tolerance: Int) -> Bool {
+  opaque
+  setback.are_founded(@setbacks, @steady(), tolerance)
+    and setback.are_complete(@setbacks, @steady(), tolerance)
+    and (every each in @setbacks { @findings.has(each.evidence) })
+    and if @verdict == :rollback { @setbacks.size > 0 or @erratic.size > 0 }
+}
+
+spec fn Report.is_set_aside(self, module: Text) -> Bool {
+  @erratic.has(module) or any silent in @unanswered { silent.module == module }
+}
+
+// **Only steady modules count.**
+pub spec fn Report.counts_only_the_steady(self, tolerance: Int) -> Bool {
+  opaque
+  jump.are_erratic(@erratic, @answered, tolerance)
+    and (every each in @setbacks {
+      not @is_set_aside(each.module) and not @is_set_aside(each.evidence.earlier.module)
+    })
+}
+
 // The report has this reply as it came.
 pub spec fn Report.lists(self, reply: Reply) -> Bool {
   match reply.outcome {
@@ -121,9 +154,16 @@ pub fn judge(replies: [Reply], tolerance: Tolerance) -> Report {
   claim rollback.are_complete(result.findings, result.answered, tolerance)
   claim jump.is_worst(result.jump, result.answered, tolerance)
   claim result.has_right_verdict(tolerance)
+  claim result.overstates_nothing()
+  claim result.explains_findings(tolerance)
+  claim result.counts_only_the_steady(tolerance)
+  claim rollback.are_distinct(result.steady())
+    and result.setbacks == setback.find_setbacks(result.steady(), tolerance)
+    and result.least_mileage == setback.least_mileage(result.steady(), result.setbacks)
 
   var answered = List<ModuleLog>(), unanswered = List<Unanswered>()
   for reply in replies {
+    invariant rollback.are_distinct(answered)
     invariant every log in answered {
       every silent in unanswered { log.module != silent.module }
     }
@@ -154,7 +194,18 @@ pub fn judge(replies: [Reply], tolerance: Tolerance) -> Report {
     setback.find_setbacks(steady, tolerance)
   }
 
+  prove setback.are_founded(setbacks, steady, tolerance)
+      and setback.are_complete(setbacks, steady, tolerance)
+      and setback.overstate_nothing(setbacks, steady) by {
+    if findings.is_empty() { setback.none_are_needed(answered, steady, tolerance) }
+  }
+
+  prove setbacks == setback.find_setbacks(steady, tolerance) by {
+    if findings.is_empty() { setback.none_are_needed(answered, steady, tolerance) }
+  }
+
   least_mileage = setback.least_mileage(steady, setbacks)
+  prove setback.is_least_mileage(least_mileage, steady)
 
   found = Report {
     verdict,
@@ -167,7 +218,11 @@ pub fn judge(replies: [Reply], tolerance: Tolerance) -> Report {
     unanswered,
   }
 
-  // The verdict's proof is slow without this step.
+  prove found.steady() == steady
+  proof has_explanation(found, tolerance)
+
+  // The verdict's proof is slow without these steps.
+  proof is_consistent_without_findings(found, tolerance)
   prove if found.findings.first() is some(finding) {
     rollback.is_from(found.answered, finding.earlier)
       and rollback.is_from(found.answered, finding.later)
@@ -175,6 +230,37 @@ pub fn judge(replies: [Reply], tolerance: Tolerance) -> Report {
   }
 
   found
+}
+
+proof fn is_consistent_without_findings(found: Report, tolerance: Int) {
+  require rollback.are_complete(found.findings, found.answered, tolerance)
+  claim if found.findings.is_empty() { found.is_consistent(tolerance) }
+}
+
+proof fn has_explanation(found: Report, tolerance: Int) {
+  require rollback.are_founded(found.findings, found.answered, tolerance)
+  require rollback.are_complete(found.findings, found.answered, tolerance)
+  require jump.are_erratic(found.erratic, found.answered, tolerance)
+  require setback.are_founded(found.setbacks, found.steady(), tolerance)
+  require setback.are_complete(found.setbacks, found.steady(), tolerance)
+  require if found.verdict == :rollback { found.findings.size > 0 }
+  require every log in found.answered {
+    every silent in found.unanswered { log.module != silent.module }
+  }
+
+  claim found.explains_findings(tolerance)
+  claim found.counts_only_the_steady(tolerance)
+
+  prove every each in found.setbacks { found.findings.has(each.evidence) } by {
+    rollback.is_reported(each.evidence, found.findings, found.answered, tolerance)
+  }
+
+  prove if found.erratic.size == 0 { found.steady() == found.answered }
+  prove if found.erratic.size == 0 and found.findings.first() is some(finding) {
+    rollback.is_from(found.steady(), finding.earlier)
+      and rollback.is_from(found.steady(), finding.later)
+      and found.setbacks.size > 0
+  }
 }
 
 // An empty log confirms nothing, so it isn't a source.

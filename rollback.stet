@@ -32,6 +32,12 @@ pub spec fn is_from(logs: [ModuleLog], reading: Reading) -> Bool {
   }
 }
 
+pub spec fn are_distinct(logs: [ModuleLog]) -> Bool {
+  every j in 0..logs.size {
+    every i in 0..j { logs[i].module != logs[j].module }
+  }
+}
+
 // Each finding cites two records that its modules sent, and they contradict.
 pub spec fn are_founded(findings: [Finding], logs: [ModuleLog], tolerance: Int) -> Bool {
   every finding in findings {
@@ -54,7 +60,9 @@ spec fn report_all_pairs(
       if contradicts(earlier, later, tolerance) {
         any finding in findings {
           finding.earlier.module == witness.module
-            and finding.earlier.record.mileage >= earlier.mileage
+            and witness.records.has(finding.earlier.record)
+            and finding.earlier.record.timestamp < later.timestamp
+            and is_no_lower(finding.earlier.record, earlier)
             and finding.later.module == suspect.module
             and finding.later.record == later
         }
@@ -67,6 +75,31 @@ pub spec fn are_complete(findings: [Finding], logs: [ModuleLog], tolerance: Int)
   every witness in logs {
     every suspect in logs { report_all_pairs(findings, witness, suspect, tolerance) }
   }
+}
+
+// `finding` cites a record that reads too low beside one module's highest earlier record, or the
+// earliest of those if several are as high.
+pub spec fn is_finding(finding: Finding, logs: [ModuleLog], tolerance: Int) -> Bool {
+  (earlier, later) = (finding.earlier.record, finding.later.record)
+  is_from(logs, finding.later) and contradicts(earlier, later, tolerance) and any witness in logs {
+    witness.module == finding.earlier.module and is_highest_before(earlier, witness.records, later)
+  }
+}
+
+spec fn is_highest_before(peak: Record, records: [Record], later: Record) -> Bool {
+  records.has(peak) and every other in records {
+    if other.timestamp < later.timestamp { is_no_lower(peak, other) }
+  }
+}
+
+// `peak` is higher than `other`, or as high and no later.
+spec fn is_no_lower(peak: Record, other: Record) -> Bool {
+  (peak.mileage, -peak.timestamp) >= (other.mileage, -other.timestamp)
+}
+
+pub proof fn is_reported(finding: Finding, findings: [Finding], logs: [ModuleLog], tolerance: Int) {
+  require are_complete(findings, logs, tolerance), is_finding(finding, logs, tolerance)
+  claim findings.has(finding)
 }
 
 // Returns a finding for each record that reads too low and each module that contradicts it. It
@@ -141,9 +174,7 @@ fn contradicting_peak(peaks: [Record], record: Record, tolerance: Tolerance) -> 
   proved require is_rising(peaks)
   claim if result is some(found) { peaks.has(found) and contradicts(found, record, tolerance) }
   claim every other in peaks {
-    if contradicts(other, record, tolerance) {
-      result is some(found) and found.mileage >= other.mileage
-    }
+    if contradicts(other, record, tolerance) { result is some(found) and is_no_lower(found, other) }
   }
 
   earlier = peaks.partition_point(peak => peak.timestamp < record.timestamp)

@@ -1,5 +1,6 @@
 // Sums up a vehicle's findings as which module lost distance, when, and how much.
 
+import ./history { History }
 import ./peak { Peak }
 import ./rollback { Finding, ModuleLog, Reading, Record, Tolerance }
 
@@ -22,12 +23,143 @@ pub data Setback {
   loss: Int,
 }
 
+// The evidence is a finding against the setback's module, and the loss is no less than its drop.
+spec fn is_founded(setback: Setback, logs: [ModuleLog], tolerance: Int) -> Bool {
+  (earlier, later) = (setback.evidence.earlier, setback.evidence.later)
+  rollback.is_finding(setback.evidence, logs, tolerance)
+    and later.module == setback.module
+    and setback.behind_by <= later.record.timestamp
+    and setback.loss >= min(earlier.record.mileage - later.record.mileage, Int.max_value())
+}
+
+pub spec fn are_founded(setbacks: [Setback], logs: [ModuleLog], tolerance: Int) -> Bool {
+  opaque
+  every setback in setbacks { is_founded(setback, logs, tolerance) }
+}
+
+spec fn is_low(record: Record, logs: [ModuleLog], tolerance: Int) -> Bool {
+  any witness in logs {
+    any earlier in witness.records { rollback.contradicts(earlier, record, tolerance) }
+  }
+}
+
+// A setback of the module had begun by `later`, and its evidence shows at least this drop.
+spec fn shows(setbacks: [Setback], module: Str, earlier: Record, later: Record) -> Bool {
+  any setback in setbacks {
+    setback.module == module
+      and setback.behind_by <= later.timestamp
+      and setback.evidence.earlier.record.mileage - setback.evidence.later.record.mileage
+        >= earlier.mileage - later.mileage
+  }
+}
+
+spec fn show_all(
+  setbacks: [Setback],
+  module: Str,
+  records: [Record],
+  logs: [ModuleLog],
+  tolerance: Int,
+) -> Bool {
+  every later in records {
+    every witness in logs {
+      every earlier in witness.records {
+        if rollback.contradicts(earlier, later, tolerance) {
+          shows(setbacks, module, earlier, later)
+        }
+      }
+    }
+  }
+}
+
+spec fn low_records_of(module: Str, setbacks: [Setback]) -> Int {
+  setbacks.sum(setback => if setback.module == module { setback.low_records } else { 0 })
+}
+
+// **Every low record is explained,** and counted once.
+pub spec fn are_complete(setbacks: [Setback], logs: [ModuleLog], tolerance: Int) -> Bool {
+  opaque
+  every log in logs {
+    show_all(setbacks, log.module, log.records, logs, tolerance)
+      and low_records_of(log.module, setbacks)
+        == log.records.count(record => is_low(record, logs, tolerance))
+  }
+}
+
+// **No figure is overstated.** Each module is short by its loss by the time of its evidence.
+pub spec fn overstate_nothing(setbacks: [Setback], logs: [ModuleLog]) -> Bool {
+  opaque
+  every truth: History {
+    if truth.fits(logs) {
+      every setback in setbacks {
+        setback.loss <= truth.shortfall(setback.module, setback.evidence.later.record)
+      }
+    }
+  }
+}
+
+// **No figure is overstated,** and the least mileage is no lower than any record.
+pub spec fn is_least_mileage(found: Int?, logs: [ModuleLog]) -> Bool {
+  opaque
+  least = found else return every log in logs { log.records.is_empty() }
+  (any log in logs { not log.records.is_empty() })
+    and (every log in logs {
+      every record in log.records { record.mileage <= least }
+    })
+    and every truth: History {
+      if truth.fits(logs) { least <= truth.driven }
+    }
+}
+
+// If the logs have no finding, then no choice of them has a setback.
+pub proof fn none_are_needed(logs: [ModuleLog], chosen: [ModuleLog], tolerance: Int) {
+  require rollback.are_complete([], logs, tolerance), every log in chosen { logs.has(log) }
+  claim rollback.are_complete([], chosen, tolerance)
+  claim are_founded([], chosen, tolerance)
+    and are_complete([], chosen, tolerance)
+    and overstate_nothing([], chosen)
+
+  prove every log in chosen {
+    every record in log.records { not is_low(record, chosen, tolerance) }
+  }
+}
+
 // Returns the setbacks in order of their first low record's timestamp. Ties go to the first-listed
 // module.
 pub fn find_setbacks(logs: [ModuleLog], tolerance: Tolerance) -> List<Setback> {
+  proved require rollback.are_distinct(logs)
+  claim are_founded(result, logs, tolerance)
+  claim are_complete(result, logs, tolerance)
+  claim overstate_nothing(result, logs)
+  claim if rollback.are_complete([], logs, tolerance) { result.is_empty() }
+
   peaks = peak.find_all(logs)
-  var setbacks = logs.flat_map(log => setbacks_of(log, logs, peaks, tolerance))
+  var setbacks = List<Setback>()
+  for at, log in logs {
+    invariant are_founded(setbacks, logs, tolerance) and overstate_nothing(setbacks, logs)
+    invariant every done in logs[..at] {
+      show_all(setbacks, done.module, done.records, logs, tolerance)
+    }
+
+    invariant every i, other in logs {
+      low_records_of(other.module, setbacks)
+        == if i < at {
+          other.records.count(record => is_low(record, logs, tolerance))
+        } else {
+          0
+        }
+    }
+
+    own = setbacks_of(log, logs, peaks, tolerance)
+    prove every i, other in logs {
+      low_records_of(other.module, own)
+        == if i == at { own.sum(setback => setback.low_records) } else { 0 }
+    }
+
+    setbacks.append(own)
+  }
+
   setbacks.sort_by_int(setback => setback.behind_by)
+  prove if setbacks.first() is some(first) { is_founded(first, logs, tolerance) }
   setbacks
 }
 
@@ -37,11 +169,31 @@ fn setbacks_of(
   peaks: [Peak],
   tolerance: Tolerance,
 ) -> List<Setback> {
+  proved require logs.has(log) and peak.are_from(peaks, logs)
+  claim every setback in result { setback.module == log.module }
+  claim are_founded(result, logs, tolerance)
+  claim show_all(result, log.module, log.records, logs, tolerance)
+  claim result.sum(setback => setback.low_records)
+    == log.records.count(record => is_low(record, logs, tolerance))
+  claim overstate_nothing(result, logs)
+
   in_order = log.records.sorted_by(record => (record.timestamp, record.mileage))
 
   var setbacks = List<Setback>()
   for at, record in in_order {
-    highest = peak.highest_before(peaks, record.timestamp) else continue
+    invariant every setback in setbacks {
+      setback.module == log.module
+        and setback.low_records <= at
+        and in_order[..at].has(setback.evidence.later.record)
+    }
+
+    invariant are_founded(setbacks, logs, tolerance)
+    invariant show_all(setbacks, log.module, in_order[..at], logs, tolerance)
+    invariant setbacks.sum(setback => setback.low_records)
+      == in_order[..at].count(done => is_low(done, logs, tolerance))
+    invariant overstate_nothing(setbacks, logs)
+
+    highest = peak.highest_before(logs, peaks, record.timestamp) else continue
     gap = drop(highest.record, record)
     if gap <= tolerance { continue }
 
@@ -50,9 +202,28 @@ fn setbacks_of(
       later: Reading { module: log.module, record },
     }
 
+    prove every truth: History {
+      if truth.fits(logs) { gap <= truth.shortfall(log.module, record) }
+    }
+
+    prove every truth: History {
+      if truth.fits(logs) {
+        every setback in setbacks { setback.loss <= truth.shortfall(log.module, record) }
+      }
+    }
+
     if in_order[..at].last() is some(before) and drop(before, record) > tolerance {
       lost_before = setbacks.last()?.loss else 0
-      setbacks.push(begin(finding, before.timestamp, max(gap, lost_before + drop(before, record))))
+      loss = capped(max(gap, lost_before + drop(before, record)))
+      prove every truth: History {
+        if truth.fits(logs) {
+          lost_before <= truth.shortfall(log.module, before)
+            and drop(before, record)
+              <= truth.shortfall(log.module, record) - truth.shortfall(log.module, before)
+        }
+      }
+
+      setbacks.push(begin(finding, before.timestamp, loss))
     } else if edit setbacks.last() is some(current) {
       current.low_records += 1
       if gap > drop(current.evidence.earlier.record, current.evidence.later.record) {
@@ -60,26 +231,35 @@ fn setbacks_of(
         current.loss = max(current.loss, capped(gap))
       }
     } else {
-      setbacks.push(begin(finding, none, gap))
+      setbacks.push(begin(finding, none, capped(gap)))
     }
   }
 
   setbacks
 }
 
-fn begin(take evidence: Finding, fell_after: Int?, loss: i128) -> Setback {
+fn begin(take evidence: Finding, fell_after: Int?, loss: Int) -> Setback {
   Setback {
     module: evidence.later.module,
     low_records: 1,
     fell_after,
     behind_by: evidence.later.record.timestamp,
     evidence,
-    loss: capped(loss),
+    loss,
   }
 }
 
 // Returns how far the vehicle has gone at least, or none if there's no record.
 pub fn least_mileage(logs: [ModuleLog], setbacks: [Setback]) -> Int? {
+  claim if rollback.are_distinct(logs)
+      and overstate_nothing(setbacks, logs)
+      and every setback in setbacks {
+        setback.evidence.later.module == setback.module
+          and rollback.is_from(logs, setback.evidence.later)
+      } {
+    is_least_mileage(result, logs)
+  }
+
   logs.filter_map(log => least_shown_by(log, setbacks)).max()
 }
 
