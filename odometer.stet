@@ -109,7 +109,13 @@ spec fn shows_drop(first: Heard, second: Heard, tolerance: Int) -> Bool {
 // Both logs came in time, and two of their records are further apart, either way, than the
 // tolerance and a drive at 360 km/h can explain.
 spec fn shows_gap(first: Heard, second: Heard, tolerance: Int) -> Bool {
-  first is :whole(:records(firsts)) and second is :whole(:records(seconds)) and any a in firsts {
+  first is :whole(:records(firsts))
+    and second is :whole(:records(seconds))
+    and has_gap(firsts, seconds, tolerance)
+}
+
+spec fn has_gap(firsts: [Record], seconds: [Record], tolerance: Int) -> Bool {
+  any a in firsts {
     any b in seconds {
       (a.mileage - b.mileage).abs() > tolerance + (a.timestamp - b.timestamp).abs()
     }
@@ -225,7 +231,16 @@ export fn inspect(modules: [Module], plausible: Window, tolerance: Tolerance) wa
   }
 
   if is_called_off() { fail :canceled }
-  report.judge(replies, tolerance)
+  found = report.judge(replies, tolerance)
+
+  // The proof that a clean vehicle has no gap is slow without this step.
+  prove if found.verdict == :clean {
+    every first in found.answered {
+      every second in found.answered { not has_gap(first.records, second.records, tolerance) }
+    }
+  }
+
+  found
 }
 
 // This is a function of its own because a claim can't ask what `tasks.is_canceled` returned.

@@ -164,6 +164,8 @@ pub fn judge(replies: [Reply], tolerance: Tolerance) -> Report {
   var answered = List<ModuleLog>(), unanswered = List<Unanswered>()
   for reply in replies {
     invariant rollback.are_distinct(answered)
+
+    // This is why no finding or setback can name a silent module.
     invariant every log in answered {
       every silent in unanswered { log.module != silent.module }
     }
@@ -200,9 +202,7 @@ pub fn judge(replies: [Reply], tolerance: Tolerance) -> Report {
     if findings.is_empty() { setback.none_are_needed(answered, steady, tolerance) }
   }
 
-  prove setbacks == setback.find_setbacks(steady, tolerance) by {
-    if findings.is_empty() { setback.none_are_needed(answered, steady, tolerance) }
-  }
+  prove setbacks == setback.find_setbacks(steady, tolerance)
 
   least_mileage = setback.least_mileage(steady, setbacks)
   prove setback.is_least_mileage(least_mileage, steady)
@@ -218,7 +218,6 @@ pub fn judge(replies: [Reply], tolerance: Tolerance) -> Report {
     unanswered,
   }
 
-  prove found.steady() == steady
   proof has_explanation(found, tolerance)
 
   // The verdict's proof is slow without these steps.

@@ -117,10 +117,6 @@ pub proof fn none_are_needed(logs: [ModuleLog], chosen: [ModuleLog], tolerance: 
   claim are_founded([], chosen, tolerance)
     and are_complete([], chosen, tolerance)
     and overstate_nothing([], chosen)
-
-  prove every log in chosen {
-    every record in log.records { not is_low(record, chosen, tolerance) }
-  }
 }
 
 // Returns the setbacks in order of their first low record's timestamp. Ties go to the first-listed
@@ -149,13 +145,7 @@ pub fn find_setbacks(logs: [ModuleLog], tolerance: Tolerance) -> List<Setback> {
         }
     }
 
-    own = setbacks_of(log, logs, peaks, tolerance)
-    prove every i, other in logs {
-      low_records_of(other.module, own)
-        == if i == at { own.sum(setback => setback.low_records) } else { 0 }
-    }
-
-    setbacks.append(own)
+    setbacks.append(setbacks_of(log, logs, peaks, tolerance))
   }
 
   setbacks.sort_by_int(setback => setback.behind_by)
@@ -202,6 +192,10 @@ fn setbacks_of(
       later: Reading { module: log.module, record },
     }
 
+    // The highest record of all is also the highest that its own module has before this one.
+    prove rollback.is_finding(finding, logs, tolerance)
+
+    // The vehicle had gone as far as that record, and a shortfall never shrinks.
     prove every truth: History {
       if truth.fits(logs) { gap <= truth.shortfall(log.module, record) }
     }
