@@ -1,7 +1,7 @@
 # Odometer rollback detector
 A library for Rust diagnostic tools. It asks a vehicle's modules for their mileage logs, all at once and each with its own deadline, and looks for a later record that shows less distance than an earlier one. Mileage is in tenths of a kilometer, and timestamps are in seconds since 1970.
 
-The report has the suspect pairs, the worst jump if there is one, the modules that answered with their logs, the modules that didn't with the reason, and a verdict:
+The report has what was wound back and by how much, the suspect pairs, the worst jump if there is one, the modules that answered with their logs, the modules that didn't with the reason, and a verdict:
 
 | Verdict | When |
 |-|-|
@@ -15,6 +15,21 @@ A *jump* is a rise that no vehicle could drive: one record has the same or a lat
 
 **Clocks are taken as exact.** So a module whose clock is off can give an honest vehicle a finding or a jump. To allow for that, widen the tolerance, which is 1.0 km by default: add the distance that the vehicle could cover in the time that its clocks may differ. For two minutes at up to 180 km/h that's 6.0 km, so pass 70. The same goes for modules that give only dates, where that time is a day. A rollback that's within the wider tolerance is then missed.
 
+## What was wound back
+One rollback can give thousands of findings, so every report sums them up, whatever its verdict:
+
+- `erratic` lists the modules with a jump between two of their own records. The others that answered are *steady*. So that one wild record can't add a million kilometers, the rest uses only steady modules' records, and only findings that name no erratic module.
+- `setbacks` says which module lost distance, when and how much, in order of time. A record is *low* if it's the later record of a finding, and a *fall* if it's also below its module's record just before by more than the tolerance. A setback begins at a module's first low record and at each later fall, and holds its low records until the next begins. Its `evidence` is the finding with the largest drop among those. Its `loss` is how far the module is short in all by then, so don't add losses up: it's that drop or, if more, the module's previous loss plus the size of this fall.
+- `least_mileage` is how far the vehicle has gone at least. It's the highest record or, if more, the most that a module's last record and its last loss add up to. With no record there's none.
+
+Records in one second are taken lowest first. A loss or a least mileage above 9223372036854775807 is given as that number.
+
+**What logs can't settle:**
+- A replaced module looks like a wound-back one.
+- A reading that's too high raises the figures, unless it makes its module erratic. So can rounding or a wrong clock.
+- Two records in one second have no order. If a module was wound back between them, the figures can be too high by that much, which is within the tolerance unless the module is erratic.
+- An erratic module gets no setback, even if it really was wound back. Its findings are still listed.
+
 ## Try it
     stet release odometer.stet --lib rust -o dist/rust
     cargo run --quiet --manifest-path hosts/rust/Cargo.toml -- hosts/rust/vehicles/wound-back.txt
@@ -22,11 +37,20 @@ A *jump* is a rise that no vehicle could drive: one record has the same or a lat
 That inspects a simulated vehicle, whose file format is at the top of hosts/rust/src/main.rs. It prints:
 
     verdict: rollback
+    setback: cluster fell between 1704067200 and 1751328000, short by at least 52674.9 km (low records: 1)
+    evidence: engine 143187.6 km at 1735689600, then cluster 90512.7 km at 1751328000
+    least mileage: 143187.6 km
     suspect: cluster 118045.0 km at 1704067200, then cluster 90512.7 km at 1751328000
     suspect: engine 143187.6 km at 1735689600, then cluster 90512.7 km at 1751328000
     answered: cluster (records: 3)
     answered: engine (records: 2)
     no answer: body (timed out)
+
+Erratic modules come right after the verdict, and a setback that doesn't begin with a fall has another form:
+
+    erratic: body
+    setback: airbag was behind by 1750172800, short by at least 170.0 km (low records: 2)
+    evidence: engine 10190.0 km at 1750259200, then airbag 10020.0 km at 1750345600
 
 If there's a jump, it comes after any suspect lines, with the lower record first:
 
@@ -72,7 +96,7 @@ fn main() -> Result<(), Box<dyn std::error::Error>> {
 - Dropping the inspection's future cancels it, and drops the reads that are under way.
 - A module that's listed twice, a deadline that isn't positive, a window that ends before it begins and a negative tolerance are refused.
 
-Three logs of a million records each take under a second and 300 MB if they're clean and in order of time, or about 3 s if they're shuffled. If half of those records read too low, the 4.5 million findings take about 4 s and 1.3 GB.
+Three logs of a million records each take under a second and 300 MB if they're clean and in order of time, or about 3 s if they're shuffled. If half of those records read too low, the 4.5 million findings take about 4 s and 1.3 GB. If every record is a fall, the 9 million findings and 3 million setbacks take about 5 s and 3.7 GB.
 
 ## What's proved
 For every report that `inspect` returns, whatever the modules send:
@@ -85,6 +109,12 @@ For every report that `inspect` returns, whatever the modules send:
 - It gives a jump exactly when two records in those logs make one. That jump is the worst, with ties broken as above, and cites two records that the named modules sent.
 - The verdict is the one that the table above gives for those logs and reasons. So a drop between two of their records is always a rollback, and nothing else is: neither a malformed reply nor a jump causes or hides a finding among those logs.
 - It's never clean if a reply that came in time was malformed, or if two records in those logs are further apart, either way, than the tolerance and a drive at 360 km/h can explain.
+- The erratic modules are exactly those with a jump between two of their own records.
+- No setback or its evidence names a module that's erratic or didn't answer, and the setbacks and the least mileage depend only on the steady modules' logs and the tolerance.
+- Each setback's evidence is one of the report's findings, with that module's record as the later one, and its loss is at least that drop. A rollback always has a setback or an erratic module.
+- A steady module's setbacks count, in all, exactly as many low records as it has. For each of those records, one of them had begun by then, and its evidence shows at least as large a drop.
+- No figure is overstated. If the steady modules count exactly, on exact clocks, and are only ever wound back, though never between two records of one second, then each is short by at least its loss by the time of the evidence, and the vehicle has gone at least the least mileage.
+- There's a least mileage exactly when a steady module sent a record, and it's no lower than any of their records.
 
 It's also proved that:
 - A list of modules is refused for a duplicate exactly when it has one, and then none is asked. The error names a module that's listed twice.
@@ -100,4 +130,6 @@ It's also proved that:
 **Only tested:**
 - That the modules are asked at once, so that the call waits only as long as the slowest one, and that they're reported in the order you listed them. Generated vehicles are compared with a plain model for these.
 - That a record that reads too low is listed no more than once for each module that contradicts it.
+- Where each setback begins and so which low records it holds, the times that it gives, the ties for its evidence, and the order of setbacks. Also that a loss and the least mileage include all that the rules above add to them. Generated logs are compared with a plain model for these.
+- That the erratic modules are in the order you listed them.
 - From Rust, by test/hosts.sh: a `Bus` that blocks, floods the library or returns an `Err`, a read that's dropped at its deadline, an inspection that's dropped part way, inspections on several threads, and the command in hosts/rust.
