@@ -96,7 +96,7 @@ fn main() -> Result<(), Box<dyn std::error::Error>> {
 - Dropping the inspection's future cancels it, and drops the reads that are under way.
 - A module that's listed twice, a deadline that isn't positive, a window that ends before it begins and a negative tolerance are refused.
 
-Three logs of a million records each take under a second and 300 MB if they're clean and in order of time, or about 3 s if they're shuffled. If half of those records read too low, the 4.5 million findings take about 4 s and 1.3 GB. If every record is a fall, the 9 million findings and 3 million setbacks take about 5 s and 3.7 GB.
+Three logs of a million records each take under a second and 300 MB if they're clean and in order of time, or about 1.5 s if they're shuffled. If half of those records read too low, the 4.5 million findings take about 2 s and 1.3 GB. If every record is a fall, the 9 million findings and 3 million setbacks take about 5 s and 3.7 GB.
 
 ## What's proved
 For every report that `inspect` returns, whatever the modules send:
