@@ -1,22 +1,29 @@
 # Notes
 
 ## Open questions
-- **Can a module be wound back between two of its records that have the same second?** Rule 9 takes it that it can't. Say that the engine reads 200.0 km, and a second later the cluster logs 100.5 km, is wound back by 0.5 km and logs 100.0 km. Records in one second are taken lowest first, so the least mileage is 200.5 km, though the vehicle may have gone only 200.0 km. The logs can't show which came first, so the figures follow the ticket's order. Each such second can add at most the tolerance, since a wider gap makes the module erratic.
+- **Should the saved records of a module that doesn't answer be evidence of a rollback?** The ticket on saved records compares every one, but rules 1 and 11 outrank it. So they count only in the jump and the erratic modules, and not in the findings, the setbacks or the least mileage. Say that the cluster has 10000.0 km saved and now times out, and the engine and the body have nothing saved and send 7000.0 km. That's clean, since a finding would have to name the cluster. Calling it a rollback would take a change to rule 1, and calling it inconclusive a change to rules 3 and 4.
 
 ## Rules that must always hold
-1. **No silent module is accused.** A module that timed out, sent a malformed reply or couldn't be reached is never named in a finding.
-2. **Every finding has evidence.** It cites two records that the named modules sent, and the later one is lower than the earlier one by more than the tolerance.
-3. **Clean means checked.** The verdict is clean exactly when at least two different modules sent records, no module is listed as malformed, and no two records contradict or make a jump.
-4. **No rollback is missed.** If two records contradict, the verdict is rollback and the later record is cited, however few modules answered.
+A module's *records* are those that it sends now, and those that the caller saved from earlier inspections.
+
+1. **No silent module is accused.** A module that timed out, sent a malformed reply or couldn't be reached is never named in a finding, even if it has saved records.
+2. **Every finding has evidence.** It cites two records that the named modules sent, now or earlier, and the later one is lower than the earlier one by more than the tolerance.
+3. **Clean means checked.** The verdict is clean exactly when at least two different modules send records now, no module is listed as malformed, no two records of modules that answered contradict, and no two records make a jump.
+4. **No rollback is missed.** If two records of modules that answered contradict, the verdict is rollback and the later record is cited, however few modules answered.
 5. **Every module is accounted for.** Each one that was asked is listed once, as having answered or not.
 6. **One bad module doesn't spoil the inspection.** The modules are asked at once. One that hangs costs only its own answer and its own deadline. One that sends nonsense also costs the clean verdict, but never another module's answer or a finding. The limit is that an inspection runs on the caller's thread, which a `Bus` that blocks, a huge log or the caller's other work can hold past a deadline. An answer that's waiting when the thread comes free is used, even if it came late, and a read that needed the thread meanwhile may time out.
-7. **The worst jump is shown.** The report gives a jump exactly when there is one, whatever the verdict. It's the worst, and cites two records that the named modules sent.
-8. **Doubt is no accusation.** Neither a malformed reply nor a jump ever causes or hides a finding. The findings are those of the logs that were accepted, and with none the verdict isn't rollback.
-9. **No figure is overstated.** If the steady modules count exactly, on exact clocks, and are only ever wound back, then each is short by at least its loss, and the vehicle has gone at least the least mileage.
+7. **The worst jump is shown.** The report gives a jump exactly when there is one, whatever the verdict. It's the worst, and cites two records that the named modules sent, now or earlier.
+8. **Doubt is no accusation.** Neither a malformed reply nor a jump ever causes or hides a finding. The findings are those of the logs that were accepted and of those modules' saved records, and with none the verdict isn't rollback.
+9. **No figure is overstated.** If the steady modules count exactly, on exact clocks, and are only ever wound back, then each is short by at least its loss, and the vehicle has gone at least the least mileage. It's taken that no module is wound back between two of its records in one second.
 10. **Every low record is explained.** Each is in exactly one setback, and each setback's evidence is one of the report's findings. So a rollback always has a setback or an erratic module.
 11. **Only steady modules count.** A module that's erratic or didn't answer is never named in a setback, and never changes a figure.
+12. **Old news changes nothing.** With no saved records, or only ones that their modules send again, the report is that of the logs alone.
+13. **Saved records never clear a vehicle.** They never make it clean if it isn't without them, and never undo a rollback.
 
 ## Other rules
+- A saved record is ignored if it has the same timestamp and mileage as one that its module sends now, or as one given before it for that module. Repeats in what a module sends still count.
+- The log that a report lists for a module is just what it sends now.
+- A saved record with a negative mileage, or a timestamp outside the window, has the call refused before any module is asked. The error names the first-listed module that has one. Every other refusal comes first.
 - A lower and a higher record make a *jump* if the higher has the same or a later timestamp, and is higher by more than the tolerance plus a tenth of a kilometer for each second between them (360 km/h). They may be from one module or two.
 - The worst jump is the one that passes its limit by the most. Ties go to the earliest lower record, then the earliest higher record, then the first-listed module for the lower, and then for the higher.
 - A module is *erratic* if two of its own records make a jump, and the others that answered are *steady*. Setbacks and the least mileage use only steady modules' records, and only findings that name no erratic module.
@@ -26,10 +33,10 @@
 - A setback's *loss* is its evidence's drop or, if more, the loss of the module's previous setback plus the size of its own fall.
 - The *least mileage* is the highest record or, if more, the most that a module's last record and its last setback's loss add up to. With no record there's none.
 - A loss or a least mileage above 9223372036854775807 is given as that number.
-- One implausible record makes a reply malformed, and its whole log is left out. So none of its records is in a finding or a jump.
+- One implausible record makes a reply malformed, and its whole log is left out. So none of its records is in a finding or a jump, and none makes a saved record a repeat.
 - Clocks are taken as exact, and the tolerance is only for distance.
 - Records with the same timestamp never contradict, but they can make a jump.
-- An empty log is an answer, but no source: it doesn't count toward the two modules that a clean verdict needs.
+- An empty log is an answer, but no source: it doesn't count toward the two modules that a clean verdict needs, even if the module has saved records.
 - A record that reads too low gets one finding for each module that contradicts it, beside that module's highest earlier record. A list of every pair could have millions.
 - The default tolerance is 1.0 km. That covers a module that keeps whole kilometers. One that keeps whole miles needs 1.7 km.
 - Two records from the same module can contradict, and get the same tolerance.
