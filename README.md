@@ -79,7 +79,7 @@ impl Bus for Adapter {
 
 fn main() -> Result<(), Box<dyn std::error::Error>> {
     let modules = ["cluster", "engine", "body"]
-        .map(|name| Module { name: name.into(), deadline: stet::Micros(500_000) });
+        .map(|name| Module { name: name.into(), deadline: stet::Micros(500_000), saved: vec![] });
     // From the day the vehicle was built until now, with some room for a clock that runs fast.
     let now = std::time::UNIX_EPOCH.elapsed()?.as_secs() as i64;
     let plausible = Window { earliest: 1_577_836_800, latest: now + 86_400 };

@@ -17,7 +17,12 @@ claim never uses Bus except [read_by_deadline]
 pub type Deadline = Duration where it > 0s, "a deadline has to be more than zero"
 
 // A module to ask. Its name is whatever your `Bus` knows it by.
-pub data Module { name: Text, deadline: Deadline }
+pub data Module {
+  name: Text,
+  deadline: Deadline,
+  // Records that it sent at earlier inspections, in any order.
+  saved: List<Record> = [],
+}
 
 // The times that a record could really have, such as from the day the vehicle was built until now.
 // Both ends are included, and are in seconds since the start of 1970, in UTC.
@@ -45,6 +50,9 @@ pub port Bus {
 pub type Problem =
   // This name was listed twice, which would let one module confirm itself.
   | duplicate_module(Text)
+  // This is the first-listed module with a saved record whose mileage is negative, or whose
+  // timestamp is outside the window.
+  | implausible_saved_record(Text)
   // The call was stopped from outside, so a module's silence would say nothing about that module.
   | canceled
 
@@ -52,6 +60,7 @@ Problem is Shown {
   fn text(self) -> Text {
     match self {
       :duplicate_module(name) => "the module {name} is listed twice"
+      :implausible_saved_record(name) => "the module {name} has an implausible saved record"
       :canceled => "the inspection was canceled"
     }
   }
@@ -72,6 +81,18 @@ spec fn is_listed_twice(name: Str, modules: [Module]) -> Bool {
 spec fn are_plausible(records: [Record], window: Window) -> Bool {
   every record in records {
     record.mileage >= 0 and window.earliest <= record.timestamp <= window.latest
+  }
+}
+
+spec fn have_plausible_saved(modules: [Module], window: Window) -> Bool {
+  every module in modules { are_plausible(module.saved, window) }
+}
+
+spec fn is_first_implausible(name: Str, modules: [Module], window: Window) -> Bool {
+  any at, module in modules {
+    module.name == name
+      and not are_plausible(module.saved, window)
+      and have_plausible_saved(modules[..at], window)
   }
 }
 
@@ -128,6 +149,9 @@ export fn inspect(modules: [Module], plausible: Window, tolerance: Tolerance) wa
     fails Problem {
   claim (fails :duplicate_module(_)) == not have_distinct_names(modules)
   claim if fails :duplicate_module(name) { is_listed_twice(name, modules) }
+  claim (fails :implausible_saved_record(_))
+    == (have_distinct_names(modules) and not have_plausible_saved(modules, plausible))
+  claim if fails :implausible_saved_record(name) { is_first_implausible(name, modules, plausible) }
 
   // A module's silence or nonsense never makes the call fail.
   claim (fails :canceled) == (is_called_off returned true)
@@ -171,6 +195,7 @@ export fn inspect(modules: [Module], plausible: Window, tolerance: Tolerance) wa
   }
 
   claim if not have_distinct_names(modules) { Bus.read_log never called }
+  claim if not have_plausible_saved(modules, plausible) { Bus.read_log never called }
 
   // `read_by_deadline` gets each module as the caller gave it, so the claims below cover them all.
   claim before read_by_deadline(module, window) { modules.has(module) and window == plausible }
@@ -209,6 +234,7 @@ export fn inspect(modules: [Module], plausible: Window, tolerance: Tolerance) wa
   }
 
   if find_duplicate(modules) is some(name) { fail :duplicate_module(name) }
+  if find_implausible(modules, plausible) is some(name) { fail :implausible_saved_record(name) }
 
   replies =
     tasks.map(modules, module => Reply { module: module.name, outcome: ask(module, plausible) })
@@ -255,6 +281,17 @@ fn find_duplicate(modules: [Module]) -> Text? {
   }
 
   none
+}
+
+fn find_implausible(modules: [Module], window: Window) -> Text? {
+  claim (result is none) == have_plausible_saved(modules, window)
+  claim if result is some(name) { is_first_implausible(name, modules, window) }
+
+  module = try modules.first_where(module => module.saved.any(record => {
+    record.mileage < 0 or record.timestamp < window.earliest or record.timestamp > window.latest
+  }))
+
+  module.name
 }
 
 fn ask(module: Module, plausible: Window) -> Outcome {

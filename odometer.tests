@@ -148,6 +148,23 @@ test "a module that's listed twice is refused before any is asked" {
   expect Bus.read_log never called
 }
 
+test "an implausible saved record is refused before any module is asked" {
+  (timestamp, mileage) = each((999, 0), (2001, 0), (1500, -1))
+  bad = Record { timestamp, mileage }
+  edges = [Record { timestamp: 1000, mileage: 0 }, Record { timestamp: 2000, mileage: 0 }].list()
+  modules = [
+    Module { name: "cluster", deadline: 1s, saved: edges },
+    Module { name: "engine", deadline: 1s, saved: edges + [bad] },
+    Module { name: "body", deadline: 1s, saved: [bad] },
+  ].list()
+
+  expect inspect(modules, window, default_tolerance) fails :implausible_saved_record("engine")
+  expect inspect(modules + [modules[0]], window, default_tolerance) fails :duplicate_module(
+    "cluster"
+  )
+  expect Bus.read_log never called
+}
+
 test "the caller's own deadline isn't blamed on a module" {
   fakes = [
     fake("cluster", 10ms, 1400, 1),

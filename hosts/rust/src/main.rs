@@ -60,7 +60,7 @@ fn parse(text: &str) -> Result<(Window, Vec<Module>, SimulatedVehicle)> {
                 let ms = |word: &str| word.parse::<u32>().map_err(|_| bad_line());
                 let deadline = stet::Micros(i64::from(ms(deadline)?) * 1000);
                 let delay = Duration::from_millis(ms(delay)?.into());
-                modules.push(Module { name: name.into(), deadline });
+                modules.push(Module { name: name.into(), deadline, saved: Vec::new() });
                 simulated.push(SimulatedModule { name: name.into(), delay, reply: String::new() });
             }
             ["window" | "module", ..] => return Err(bad_line().into()),

@@ -31,6 +31,7 @@ fn ask(window: &Window, answers: &[Answer]) -> Report {
     let modules = NAMES.iter().zip(answers).map(|(&name, answer)| Module {
         name: name.into(),
         deadline: stet::Micros(if answer.is_some() { 60_000_000 } else { 50_000 }),
+        saved: vec![],
     });
     stet::block_on(inspect(&modules.collect::<Vec<_>>(), window, 10, &Vehicle(answers))).unwrap()
 }

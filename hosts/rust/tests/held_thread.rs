@@ -82,7 +82,8 @@ impl Bus for Vehicle {
 /// Returns how many of the vehicle's answers were delivered in time.
 fn check(conducts: [Conduct; 3]) -> usize {
     let vehicle = Vehicle { conducts, deliveries: Default::default() };
-    let modules = [0, 1, 2].map(|i| Module { name: i.to_string(), deadline: DEADLINE.into() });
+    let modules =
+        [0, 1, 2].map(|i| Module { name: i.to_string(), deadline: DEADLINE.into(), saved: vec![] });
     let start = Instant::now();
     let report = stet::block_on(inspect(&modules, &WINDOW, DEFAULT_TOLERANCE, &vehicle)).unwrap();
 

@@ -14,7 +14,7 @@ const NEVER: u64 = 3_600_000;
 type Inspection = Result<Report, stet::Error<Problem>>;
 
 fn module(name: &str, deadline_ms: i64) -> Module {
-    Module { name: name.into(), deadline: stet::Micros(deadline_ms * 1000) }
+    Module { name: name.into(), deadline: stet::Micros(deadline_ms * 1000), saved: vec![] }
 }
 
 /// Each entry is a module's name, its delay in milliseconds and its reply.
@@ -209,7 +209,7 @@ fn a_callers_mistakes_are_refused() {
     let backward = Window { earliest: 2000, latest: 1999 };
     for result in [
         ask(&[module("body", 0)], &bus),
-        ask(&[Module { name: "body".into(), deadline: stet::Micros(i64::MAX) }], &bus),
+        ask(&[Module { deadline: stet::Micros(i64::MAX), ..module("body", 50) }], &bus),
         stet::block_on(inspect(&[], &backward, 10, &bus)),
         stet::block_on(inspect(&[], &WINDOW, -1, &bus)),
     ] {

@@ -20,7 +20,7 @@ impl Bus for Vehicle {
 impl Vehicle {
     fn inspect(&self) -> Report {
         let deadline = stet::Micros(60_000_000);
-        let modules = NAMES.map(|name| Module { name: name.into(), deadline });
+        let modules = NAMES.map(|name| Module { name: name.into(), deadline, saved: vec![] });
         stet::block_on(inspect(&modules[..self.0.len()], &WINDOW, 10, self)).unwrap()
     }
 }

@@ -70,7 +70,11 @@ impl WatchedBus {
     async fn inspect(&self, entries: &[(&str, i64)]) -> Result<Report, stet::Error<Problem>> {
         let modules: Vec<_> = entries
             .iter()
-            .map(|&(name, ms)| Module { name: name.into(), deadline: stet::Micros(ms * 1000) })
+            .map(|&(name, ms)| Module {
+                name: name.into(),
+                deadline: stet::Micros(ms * 1000),
+                saved: vec![],
+            })
             .collect();
         inspect(&modules, &WINDOW, DEFAULT_TOLERANCE, self).await
     }
