@@ -4,7 +4,8 @@ import tasks
 
 import ./jump
 import ./report { Outcome, Reply, Report }
-import ./rollback { Record, Tolerance }
+import ./rollback { ModuleLog, Record, Tolerance }
+import ./saved
 import ./setback
 
 // Whatever a module sends, the inspection has to end in a report.
@@ -105,6 +106,21 @@ spec fn accounts_for(found: Report, modules: [Module]) -> Bool {
   }
 }
 
+// `known` has each module's saved records, with what the report says that it sends now.
+spec fn are_known(known: [ModuleLog], modules: [Module], found: Report) -> Bool {
+  known.size == modules.size and every i, module in modules {
+    known[i].module == module.name
+      and (every log in found.answered {
+        if log.module == module.name {
+          saved.is_merged(known[i].records, log.records, module.saved)
+        }
+      })
+      and every silent in found.unanswered {
+        if silent.module == module.name { saved.is_merged(known[i].records, [], module.saved) }
+      }
+  }
+}
+
 // What the bus answered for one module. It's :cut_short if a deadline or a cancel ended the wait.
 type Heard = tasks.Within<Bus.read_log>
 
@@ -118,23 +134,22 @@ spec fn outcome_of(heard: Heard) -> Outcome {
   }
 }
 
-// Both logs came in time, and a record in `second` is later than one in `first`, and too low.
-spec fn shows_drop(first: Heard, second: Heard, tolerance: Int) -> Bool {
-  first is :whole(:records(firsts)) and second is :whole(:records(seconds)) and any a in firsts {
+// What a module sends now and has saved, or nothing unless its log came in time.
+spec fn evidence_of(module: Module, heard: Heard) -> [Record] {
+  if heard is :whole(:records(sent)) { sent + module.saved } else { [] }
+}
+
+// A record in `seconds` is later than one in `firsts`, and too low.
+spec fn has_drop(firsts: [Record], seconds: [Record], tolerance: Int) -> Bool {
+  any a in firsts {
     any b in seconds {
       b.timestamp > a.timestamp and b.mileage + tolerance < a.mileage
     }
   }
 }
 
-// Both logs came in time, and two of their records are further apart, either way, than the
-// tolerance and a drive at 360 km/h can explain.
-spec fn shows_gap(first: Heard, second: Heard, tolerance: Int) -> Bool {
-  first is :whole(:records(firsts))
-    and second is :whole(:records(seconds))
-    and has_gap(firsts, seconds, tolerance)
-}
-
+// Two records are further apart, either way, than the tolerance and a drive at 360 km/h can
+// explain.
 spec fn has_gap(firsts: [Record], seconds: [Record], tolerance: Int) -> Bool {
   any a in firsts {
     any b in seconds {
@@ -143,8 +158,8 @@ spec fn has_gap(firsts: [Record], seconds: [Record], tolerance: Int) -> Bool {
   }
 }
 
-// Asks all the modules at once, and compares the logs of those that answer in time. It returns when
-// each has answered or passed its own deadline.
+// Asks all the modules at once, and compares the logs that come in time and the saved records. It
+// returns when each has answered or passed its own deadline.
 export fn inspect(modules: [Module], plausible: Window, tolerance: Tolerance) waits -> Report
     fails Problem {
   claim (fails :duplicate_module(_)) == not have_distinct_names(modules)
@@ -156,26 +171,22 @@ export fn inspect(modules: [Module], plausible: Window, tolerance: Tolerance) wa
   // A module's silence or nonsense never makes the call fail.
   claim (fails :canceled) == (is_called_off returned true)
 
+  claim if succeeds { accounts_for(result, modules) and result.spares_the_silent() }
   claim if succeeds {
-    accounts_for(result, modules)
-      and result.spares_the_silent()
-      and rollback.are_founded(result.findings, result.answered, tolerance)
-      and rollback.are_complete(result.findings, result.answered, tolerance)
-      and jump.is_worst(result.jump, result.answered, tolerance)
-      and result.has_right_verdict(tolerance)
-  }
-
-  claim if succeeds {
-    result.overstates_nothing()
-      and result.explains_findings(tolerance)
-      and result.counts_only_the_steady(tolerance)
-  }
-
-  // The figures come from the steady modules' logs alone, so no other module can change one.
-  claim if succeeds {
-    rollback.are_distinct(result.steady())
-      and result.setbacks == setback.find_setbacks(result.steady(), tolerance)
-      and result.least_mileage == setback.least_mileage(result.steady(), result.setbacks)
+    any known: List<ModuleLog> {
+      are_known(known, modules, result)
+        and rollback.are_founded(result.findings, result.accepted(known), tolerance)
+        and rollback.are_complete(result.findings, result.accepted(known), tolerance)
+        and jump.is_worst(result.jump, known, tolerance)
+        and result.has_right_verdict(known, tolerance)
+        and result.overstates_nothing(known)
+        and result.explains_findings(known, tolerance)
+        and result.counts_only_the_steady(known, tolerance)
+        // The figures come from the steady modules' records alone, so no other can change one.
+        and rollback.are_distinct(result.steady(known))
+        and result.setbacks == setback.find_setbacks(result.steady(known), tolerance)
+        and result.least_mileage == setback.least_mileage(result.steady(known), result.setbacks)
+    }
   }
 
   // Each log in the report is one that the bus really gave for that module.
@@ -210,26 +221,31 @@ export fn inspect(modules: [Module], plausible: Window, tolerance: Tolerance) wa
     }
   }
 
-  // **No rollback is missed.** The buyer is told of any drop between records that came in time.
+  // **No rollback is missed.** The buyer is told of any drop among the modules that answered.
   claim if succeeds and result.verdict != :rollback {
-    every read_by_deadline(_, _) returned first {
-      every read_by_deadline(_, _) returned second { not shows_drop(first, second, tolerance) }
+    every read_by_deadline(a, _) returned first {
+      every read_by_deadline(b, _) returned second {
+        not has_drop(evidence_of(a, first), evidence_of(b, second), tolerance)
+      }
     }
   }
 
   // A buyer is never told "clean" when a reply was thrown away, or two readings can't both be true.
   claim if succeeds and result.verdict == :clean {
-    every read_by_deadline(_, _) returned first {
-      first is not :whole(:malformed)
-        and every read_by_deadline(_, _) returned second { not shows_gap(first, second, tolerance) }
+    every read_by_deadline(a, _) returned first {
+      first is not :whole(:malformed) and every read_by_deadline(b, _) returned second {
+        not has_gap(evidence_of(a, first), evidence_of(b, second), tolerance)
+      }
     }
   }
 
-  // **Doubt is no accusation.** A seller is only accused over a drop between records that came in
-  // time.
+  // **Doubt is no accusation.** A seller is only accused over a drop among the modules that
+  // answered.
   claim if succeeds and (result.verdict == :rollback or not result.findings.is_empty()) {
-    any read_by_deadline(_, _) returned first {
-      any read_by_deadline(_, _) returned second { shows_drop(first, second, tolerance) }
+    any read_by_deadline(a, _) returned first {
+      any read_by_deadline(b, _) returned second {
+        has_drop(evidence_of(a, first), evidence_of(b, second), tolerance)
+      }
     }
   }
 
@@ -257,12 +273,20 @@ export fn inspect(modules: [Module], plausible: Window, tolerance: Tolerance) wa
   }
 
   if is_called_off() { fail :canceled }
-  found = report.judge(replies, tolerance)
+  known = List.filled_by(modules.size, i => ModuleLog {
+    module: modules[i].name,
+    records: saved.merge(replies[i].sent(), modules[i].saved),
+  })
+
+  spec all_known = known
+  found = report.judge(replies, known, tolerance)
 
   // The proof that a clean vehicle has no gap is slow without this step.
   prove if found.verdict == :clean {
-    every first in found.answered {
-      every second in found.answered { not has_gap(first.records, second.records, tolerance) }
+    every first in found.accepted(all_known) {
+      every second in found.accepted(all_known) {
+        not has_gap(first.records, second.records, tolerance)
+      }
     }
   }
 

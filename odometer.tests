@@ -6,7 +6,13 @@ const window = Window { earliest: 1000, latest: 2000 }
 
 // A module of a fake vehicle, which answers after `delay`. If it's interrupted, it answers all the
 // same, so the library is what has to throw a late log away.
-data FakeModule { name: Text, delay: Duration, deadline: Deadline = 1s, answer: Bus.read_log }
+data FakeModule {
+  name: Text,
+  delay: Duration,
+  deadline: Deadline = 1s,
+  answer: Bus.read_log,
+  saved: List<Record> = [],
+}
 
 type FakeVehicle { modules: List<FakeModule> }
 
@@ -23,7 +29,8 @@ fn fake(name: Str, delay: Duration, timestamp: Int, mileage: Int) -> FakeModule 
 }
 
 fn inspect_fakes(fakes: [FakeModule]) -> Report {
-  modules = fakes.map(fake => Module { name: fake.name, deadline: fake.deadline })
+  modules =
+    fakes.map(fake => Module { name: fake.name, deadline: fake.deadline, saved: fake.saved })
   with Bus = FakeVehicle { modules: fakes } { inspect(modules, window, default_tolerance) }
 }
 
@@ -163,6 +170,32 @@ test "an implausible saved record is refused before any module is asked" {
     "cluster"
   )
   expect Bus.read_log never called
+}
+
+// The cluster gives no log, in each way that it can, and the engine and the body agree.
+fn inspect_with_silent_cluster(entries: [(Int, Int)]) -> Report {
+  (delay, answer) =
+    each<(Duration, Bus.read_log)>((1h, :records([])), (10ms, :malformed), (10ms, :unreachable))
+  records = entries.map(((timestamp, mileage)) => Record { timestamp, mileage })
+  inspect_fakes([
+    FakeModule { name: "cluster", delay, answer, saved: records },
+    fake("engine", 10ms, 1500, 700),
+    fake("body", 10ms, 1500, 700),
+  ])
+}
+
+test "a silent module's saved records accuse nobody, and change no figure" {
+  found = inspect_with_silent_cluster([(1400, 900), (1600, 100)])
+  expect found.findings.is_empty() and found.setbacks.is_empty() and found.least_mileage == 700
+  expect found.verdict
+    == if found.unanswered[0].reason == :malformed { :inconclusive } else { :clean }
+}
+
+test "a silent module's saved records can make a jump, and make it erratic" {
+  found = inspect_with_silent_cluster([(1500, 695), (1501, 707)])
+  expect found.verdict == :inconclusive and found.erratic == ["cluster"]
+  expect found.jump.map(it => "{it.lower.module} < {it.higher.module}") == "cluster < cluster"
+  expect found.least_mileage == 700
 }
 
 test "the caller's own deadline isn't blamed on a module" {

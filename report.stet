@@ -1,4 +1,6 @@
 // Turns the modules' replies into a report with a verdict.
+//
+// `known` has a log for each module that was asked, with what it sends now and its saved records.
 
 import ./jump { Jump }
 import ./rollback { Finding, ModuleLog, Record, Tolerance }
@@ -12,19 +14,26 @@ pub type Reason = timed_out | malformed | unreachable
 pub data Reply { module: Text, outcome: Outcome }
 pub type Outcome = records(List<Record>) | missing(Reason)
 
+// The records that the module sends now, if it gave a usable log.
+pub fn Reply.sent(self) -> [Record] {
+  if @outcome is :records(records) { records } else { [] }
+}
+
 // A module that gave no usable log.
 pub data Unanswered { module: Text, reason: Reason }
 
 pub type Verdict =
-  // At least two modules sent records, no reply was malformed, and no two records contradict or
-  // make a jump.
+  // At least two modules send records now, no reply was malformed, and there's no finding and no
+  // jump.
   | clean
   // There's at least one finding.
   | rollback
-  // Nothing contradicts, but fewer than two modules sent records, a reply was malformed, or there's
-  // a jump.
+  // There's no finding, but fewer than two modules send records now, a reply was malformed, or
+  // there's a jump.
   | inconclusive
 
+// Saved records count like any others, but those of a module that didn't answer count only in
+// `erratic` and `jump`.
 pub data Report {
   verdict: Verdict,
   // The modules with a jump between two of their own records, in the order they were listed. The
@@ -33,7 +42,7 @@ pub data Report {
   // Which module lost distance, when and how much, in order of time. Only steady modules' records
   // count.
   setbacks: List<Setback>,
-  // How far the vehicle has gone at least, in tenths of a kilometer, if a steady module sent a
+  // How far the vehicle has gone at least, in tenths of a kilometer, if a steady module has a
   // record. It stops at the largest 64-bit number.
   least_mileage: Int?,
   // The suspect pairs. A record that reads too low is here once for each module that contradicts
@@ -42,7 +51,7 @@ pub data Report {
   // The rise in mileage that passes what a vehicle could drive by the most, whatever the verdict.
   // It rules out a clean verdict, but isn't a finding.
   jump: Jump?,
-  // The modules that answered, in the order they were listed, each with the log that it sent.
+  // The modules that answered, in the order they were listed, each with just what it sends now.
   answered: List<ModuleLog>,
   // The other modules, in the order they were listed.
   unanswered: List<Unanswered>,
@@ -57,7 +66,7 @@ pub spec fn Report.spares_the_silent(self) -> Bool {
   }
 }
 
-// Two different modules each sent a record.
+// Two different modules each send a record now.
 spec fn Report.has_two_sources(self) -> Bool {
   any a in @answered {
     any b in @answered {
@@ -66,9 +75,14 @@ spec fn Report.has_two_sources(self) -> Bool {
   }
 }
 
-spec fn Report.is_consistent(self, tolerance: Int) -> Bool {
-  every a in @answered {
-    every b in @answered {
+// The logs of the modules that answered.
+pub spec fn Report.accepted(self, known: [ModuleLog]) -> [ModuleLog] {
+  known.filter(log => @answered.any(sent => sent.module == log.module))
+}
+
+spec fn are_consistent(logs: [ModuleLog], tolerance: Int) -> Bool {
+  every a in logs {
+    every b in logs {
       every earlier in a.records {
         every later in b.records { not rollback.contradicts(earlier, later, tolerance) }
       }
@@ -76,39 +90,42 @@ spec fn Report.is_consistent(self, tolerance: Int) -> Bool {
   }
 }
 
-spec fn Report.leaves_no_doubt(self, tolerance: Int) -> Bool {
+spec fn Report.leaves_no_doubt(self, known: [ModuleLog], tolerance: Int) -> Bool {
   @has_two_sources()
-    and jump.has_none(@answered, tolerance)
+    and jump.has_none(known, tolerance)
     and every silent in @unanswered { silent.reason != :malformed }
 }
 
 // **Clean means checked,** and **no rollback is missed.**
-pub spec fn Report.has_right_verdict(self, tolerance: Int) -> Bool {
+pub spec fn Report.has_right_verdict(self, known: [ModuleLog], tolerance: Int) -> Bool {
+  is_consistent = are_consistent(@accepted(known), tolerance)
   match @verdict {
-    :clean => @is_consistent(tolerance) and @leaves_no_doubt(tolerance)
-    :rollback => not @is_consistent(tolerance)
-    :inconclusive => @is_consistent(tolerance) and not @leaves_no_doubt(tolerance)
+    :clean => is_consistent and @leaves_no_doubt(known, tolerance)
+    :rollback => not is_consistent
+    :inconclusive => is_consistent and not @leaves_no_doubt(known, tolerance)
   }
 }
 
-pub spec fn Report.steady(self) -> [ModuleLog] {
-  @answered.filter(log => not @erratic.has(log.module))
+pub spec fn Report.steady(self, known: [ModuleLog]) -> [ModuleLog] {
+  @accepted(known).filter(log => not @erratic.has(log.module))
 }
 
 // **No figure is overstated.**
-pub spec fn Report.overstates_nothing(self) -> Bool {
+pub spec fn Report.overstates_nothing(self, known: [ModuleLog]) -> Bool {
   opaque
-  setback.overstate_nothing(@setbacks, @steady())
-    and setback.is_least_mileage(@least_mileage, @steady())
+  setback.overstate_nothing(@setbacks, @steady(known))
+    and setback.is_least_mileage(@least_mileage, @steady(known))
 }
 
 // **Every low record is explained.**
-pub spec fn Report.explains_findings(self, tolerance: Int) -> Bool {
+pub spec fn Report.explains_findings(self, known: [ModuleLog], tolerance: Int) -> Bool {
   opaque
-  setback.are_founded(@setbacks, @steady(), tolerance)
-    and setback.are_complete(@setbacks, @steady(), tolerance)
+  setback.are_founded(@setbacks, @steady(known), tolerance)
+    and setback.are_complete(@setbacks, @steady(known), tolerance)
     and (every each in @setbacks { @findings.has(each.evidence) })
-    and if @verdict == :rollback { @setbacks.size > 0 or @erratic.size > 0 }
+    and if @verdict == :rollback {
+      @setbacks.size > 0 or any log in @answered { @erratic.has(log.module) }
+    }
 }
 
 spec fn Report.is_set_aside(self, module: Text) -> Bool {
@@ -116,9 +133,9 @@ spec fn Report.is_set_aside(self, module: Text) -> Bool {
 }
 
 // **Only steady modules count.**
-pub spec fn Report.counts_only_the_steady(self, tolerance: Int) -> Bool {
+pub spec fn Report.counts_only_the_steady(self, known: [ModuleLog], tolerance: Int) -> Bool {
   opaque
-  jump.are_erratic(@erratic, @answered, tolerance)
+  jump.are_erratic(@erratic, known, tolerance)
     and (every each in @setbacks {
       not @is_set_aside(each.module) and not @is_set_aside(each.evidence.earlier.module)
     })
@@ -136,9 +153,14 @@ pub spec fn Report.lists(self, reply: Reply) -> Bool {
   }
 }
 
-pub fn judge(replies: [Reply], tolerance: Tolerance) -> Report {
+pub fn judge(replies: [Reply], take known: List<ModuleLog>, tolerance: Tolerance) -> Report {
   proved require every j in 0..replies.size {
     every i in 0..j { replies[i].module != replies[j].module }
+  }
+
+  proved require known.size == replies.size and every i, reply in replies {
+    known[i].module == reply.module
+      and every record in reply.sent() { known[i].records.has(record) }
   }
 
   claim every reply in replies { result.lists(reply) }
@@ -150,16 +172,22 @@ pub fn judge(replies: [Reply], tolerance: Tolerance) -> Report {
 
   claim result.answered.size + result.unanswered.size == replies.size
   claim result.spares_the_silent()
-  claim rollback.are_founded(result.findings, result.answered, tolerance)
-  claim rollback.are_complete(result.findings, result.answered, tolerance)
-  claim jump.is_worst(result.jump, result.answered, tolerance)
-  claim result.has_right_verdict(tolerance)
-  claim result.overstates_nothing()
-  claim result.explains_findings(tolerance)
-  claim result.counts_only_the_steady(tolerance)
-  claim rollback.are_distinct(result.steady())
-    and result.setbacks == setback.find_setbacks(result.steady(), tolerance)
-    and result.least_mileage == setback.least_mileage(result.steady(), result.setbacks)
+  claim rollback.are_founded(result.findings, result.accepted(old known), tolerance)
+  claim rollback.are_complete(result.findings, result.accepted(old known), tolerance)
+  claim jump.is_worst(result.jump, old known, tolerance)
+  claim result.has_right_verdict(old known, tolerance)
+  claim result.overstates_nothing(old known)
+  claim result.explains_findings(old known, tolerance)
+  claim result.counts_only_the_steady(old known, tolerance)
+  claim rollback.are_distinct(result.steady(old known))
+    and result.setbacks == setback.find_setbacks(result.steady(old known), tolerance)
+    and result.least_mileage == setback.least_mileage(result.steady(old known), result.setbacks)
+
+  spec all_known = known
+  worst_jump = jump.find_worst(known, tolerance)
+
+  // Most vehicles have no jump, and are spared this search.
+  erratic: List<Text> = if worst_jump is none { [] } else { jump.find_erratic(known, tolerance) }
 
   var answered = List<ModuleLog>(), unanswered = List<Unanswered>()
   for reply in replies {
@@ -176,8 +204,9 @@ pub fn judge(replies: [Reply], tolerance: Tolerance) -> Report {
     }
   }
 
-  findings = rollback.find_rollbacks(answered, tolerance)
-  worst_jump = jump.find_worst(answered, tolerance)
+  // A module that didn't answer is never accused and changes no figure, whatever it has saved.
+  accepted = known.into_filtered(log => answered.any(sent => sent.module == log.module))
+  findings = rollback.find_rollbacks(accepted, tolerance)
   has_malformed = unanswered.any(silent => silent.reason == :malformed)
   verdict: Verdict = if not findings.is_empty() {
     :rollback
@@ -187,9 +216,10 @@ pub fn judge(replies: [Reply], tolerance: Tolerance) -> Report {
     :inconclusive
   }
 
-  // Most vehicles have no jump and no finding, and are spared these two searches.
-  erratic: List<Text> = if worst_jump is none { [] } else { jump.find_erratic(answered, tolerance) }
-  steady = answered.filter(log => not erratic.has(log.module))
+  spec all_accepted = accepted
+  steady = accepted.into_filtered(log => not erratic.has(log.module))
+
+  // Most vehicles have no finding, and are spared this search.
   setbacks: List<Setback> = if findings.is_empty() {
     []
   } else {
@@ -199,7 +229,7 @@ pub fn judge(replies: [Reply], tolerance: Tolerance) -> Report {
   prove setback.are_founded(setbacks, steady, tolerance)
       and setback.are_complete(setbacks, steady, tolerance)
       and setback.overstate_nothing(setbacks, steady) by {
-    if findings.is_empty() { setback.none_are_needed(answered, steady, tolerance) }
+    if findings.is_empty() { setback.none_are_needed(all_accepted, steady, tolerance) }
   }
 
   prove setbacks == setback.find_setbacks(steady, tolerance)
@@ -218,46 +248,47 @@ pub fn judge(replies: [Reply], tolerance: Tolerance) -> Report {
     unanswered,
   }
 
-  proof has_explanation(found, tolerance)
+  proof has_explanation(found, all_known, tolerance)
 
   // The verdict's proof is slow without these steps.
-  proof is_consistent_without_findings(found, tolerance)
+  proof is_consistent_without_findings(found.findings, all_accepted, tolerance)
   prove if found.findings.first() is some(finding) {
-    rollback.is_from(found.answered, finding.earlier)
-      and rollback.is_from(found.answered, finding.later)
-      and not found.is_consistent(tolerance)
+    rollback.is_from(all_accepted, finding.earlier)
+      and rollback.is_from(all_accepted, finding.later)
+      and not are_consistent(all_accepted, tolerance)
   }
 
   found
 }
 
-proof fn is_consistent_without_findings(found: Report, tolerance: Int) {
-  require rollback.are_complete(found.findings, found.answered, tolerance)
-  claim if found.findings.is_empty() { found.is_consistent(tolerance) }
+proof fn is_consistent_without_findings(findings: [Finding], logs: [ModuleLog], tolerance: Int) {
+  require rollback.are_complete(findings, logs, tolerance)
+  claim if findings.is_empty() { are_consistent(logs, tolerance) }
 }
 
-proof fn has_explanation(found: Report, tolerance: Int) {
-  require rollback.are_founded(found.findings, found.answered, tolerance)
-  require rollback.are_complete(found.findings, found.answered, tolerance)
-  require jump.are_erratic(found.erratic, found.answered, tolerance)
-  require setback.are_founded(found.setbacks, found.steady(), tolerance)
-  require setback.are_complete(found.setbacks, found.steady(), tolerance)
+proof fn has_explanation(found: Report, known: [ModuleLog], tolerance: Int) {
+  require rollback.are_founded(found.findings, found.accepted(known), tolerance)
+  require rollback.are_complete(found.findings, found.accepted(known), tolerance)
+  require jump.are_erratic(found.erratic, known, tolerance)
+  require setback.are_founded(found.setbacks, found.steady(known), tolerance)
+  require setback.are_complete(found.setbacks, found.steady(known), tolerance)
   require if found.verdict == :rollback { found.findings.size > 0 }
   require every log in found.answered {
     every silent in found.unanswered { log.module != silent.module }
   }
 
-  claim found.explains_findings(tolerance)
-  claim found.counts_only_the_steady(tolerance)
+  claim found.explains_findings(known, tolerance)
+  claim found.counts_only_the_steady(known, tolerance)
 
   prove every each in found.setbacks { found.findings.has(each.evidence) } by {
-    rollback.is_reported(each.evidence, found.findings, found.answered, tolerance)
+    rollback.is_reported(each.evidence, found.findings, found.accepted(known), tolerance)
   }
 
-  prove if found.erratic.size == 0 { found.steady() == found.answered }
-  prove if found.erratic.size == 0 and found.findings.first() is some(finding) {
-    rollback.is_from(found.steady(), finding.earlier)
-      and rollback.is_from(found.steady(), finding.later)
+  are_all_steady = every log in found.answered { not found.erratic.has(log.module) }
+  prove if are_all_steady { found.steady(known) == found.accepted(known) }
+  prove if are_all_steady and found.findings.first() is some(finding) {
+    rollback.is_from(found.steady(known), finding.earlier)
+      and rollback.is_from(found.steady(known), finding.later)
       and found.setbacks.size > 0
   }
 }

@@ -13,10 +13,10 @@ pub data Record {
 // since then, in tenths of a kilometer.
 pub type Tolerance = Int where it >= 0
 
-// The records that one module sent.
+// One module's records.
 pub data ModuleLog { module: Text, records: List<Record> }
 
-// A record, and the module that sent it.
+// A record, and the module that sent it, now or at an earlier inspection.
 pub data Reading { module: Text, record: Record }
 
 // A suspect pair: `later` has the later timestamp, and yet reads lower by more than the tolerance.

@@ -1,5 +1,6 @@
 //! Tests the records that a caller saved from earlier inspections, across the real binding.
 use std::sync::atomic::{AtomicUsize, Ordering};
+use std::time::{Duration, Instant};
 
 use stet_odometer::*;
 
@@ -46,6 +47,102 @@ fn day(n: i64) -> i64 {
 
 fn record((n, mileage): Entry) -> Record {
     Record { timestamp: day(n), mileage }
+}
+
+fn records(entries: &[Entry]) -> Vec<Record> {
+    entries.iter().copied().map(record).collect()
+}
+
+/// Takes what the cluster and the engine send, and then what they have saved.
+fn ask(sent: [&[Entry]; 2], saved: [&[Entry]; 2]) -> Report {
+    let report =
+        Vehicle::new(sent.map(records).into()).inspect(&with_saved(saved.map(records))).unwrap();
+    assert!(report.answered.iter().map(|log| log.records.clone()).eq(sent.map(records)));
+    report
+}
+
+fn cluster(entry: Entry) -> Reading {
+    Reading { module: "cluster".into(), record: record(entry) }
+}
+
+fn engine(entry: Entry) -> Reading {
+    Reading { module: "engine".into(), record: record(entry) }
+}
+
+/// A setback of the module that has `later`.
+fn fell(days: [i64; 2], low_records: i64, loss: i64, earlier: Reading, later: Reading) -> Setback {
+    let module = later.module.clone();
+    let (fell_after, behind_by) = (Some(day(days[0])), day(days[1]));
+    let evidence = Finding { earlier, later };
+    Setback { module, low_records, fell_after, behind_by, evidence, loss }
+}
+
+#[test]
+fn saved_records_show_that_every_module_was_wound_back_and_wiped() {
+    let sent: [&[Entry]; 2] = [&[(10, 70_000)], &[(11, 70_500)]];
+    assert_eq!(ask(sent, [&[], &[]]).verdict, Verdict::Clean);
+
+    let report = ask(sent, [&[(0, 100_000)], &[(1, 100_500)]]);
+    assert_eq!((report.verdict, report.findings.len()), (Verdict::Rollback, 4));
+    let setbacks = [
+        fell([0, 10], 1, 30_500, engine((1, 100_500)), cluster((10, 70_000))),
+        fell([1, 11], 1, 30_000, engine((1, 100_500)), engine((11, 70_500))),
+    ];
+    assert_eq!(report.setbacks, setbacks);
+    assert_eq!(report.least_mileage, Some(100_500));
+}
+
+#[test]
+fn a_saved_record_has_the_same_limits_as_any_other() {
+    let with_cluster = |saved| ask([&[(1, 100_000)]; 2], [&[(0, saved)], &[]]);
+
+    let report = with_cluster(100_010);
+    assert_eq!((report.verdict, report.least_mileage), (Verdict::Clean, Some(100_010)));
+
+    let report = with_cluster(100_011);
+    assert_eq!((report.verdict, report.findings.len()), (Verdict::Rollback, 2));
+    assert_eq!(report.least_mileage, Some(100_011));
+
+    let report = with_cluster(13_589);
+    assert_eq!(report.verdict, Verdict::Inconclusive);
+    let (lower, higher) = (cluster((0, 13_589)), cluster((1, 100_000)));
+    assert_eq!(report.jump, Some(Jump { lower, higher }));
+    assert_eq!(report.erratic, ["cluster"]);
+}
+
+#[test]
+fn a_saved_record_is_ignored_if_it_is_sent_again_or_was_given_before() {
+    let report = ask(
+        [&[(0, 100_000), (2, 71_000), (2, 71_000)], &[(3, 101_500)]],
+        [&[(2, 71_000), (1, 70_500), (0, 100_000), (1, 70_500)], &[]],
+    );
+    assert_eq!(report.findings.len(), 3);
+    let setback = fell([0, 1], 3, 29_500, cluster((0, 100_000)), cluster((1, 70_500)));
+    assert_eq!(report.setbacks, [setback]);
+}
+
+#[test]
+fn a_module_with_only_saved_records_is_a_witness_but_no_source() {
+    let with_engine = |sent| ask([&[], &[(1, sent)]], [&[(0, 100_000)], &[]]);
+    assert_eq!(with_engine(100_500).verdict, Verdict::Inconclusive);
+
+    let report = with_engine(70_000);
+    assert_eq!(report.verdict, Verdict::Rollback);
+    let (earlier, later) = (cluster((0, 100_000)), engine((1, 70_000)));
+    assert_eq!(report.findings, [Finding { earlier, later }]);
+}
+
+#[test]
+fn three_logs_of_a_million_records_that_are_all_saved_too_are_clean() {
+    let log: Vec<_> = (0..1_000_000).map(|i| Record { timestamp: T + i, mileage: i }).collect();
+    let modules = with_saved(vec![log.iter().rev().cloned().collect(); 3]);
+    let vehicle = Vehicle::new(vec![log; 3]);
+
+    let start = Instant::now();
+    let report = vehicle.inspect(&modules).unwrap();
+    let taken = start.elapsed();
+    assert_eq!((report.verdict, report.least_mileage), (Verdict::Clean, Some(999_999)));
+    assert!(taken < Duration::from_secs(5), "took {taken:?}");
 }
 
 #[test]
