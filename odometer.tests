@@ -263,16 +263,18 @@ test "whichever calls are lost or late, the verdict rests on the modules that an
 // With so few values, ties and drops of just the tolerance are common.
 type Small = Int where 0 <= it <= 7
 type Conduct = sends(List<(Small, Small)>) | garbles | is_absent
-data Plan { conduct: Conduct, delay: Small, deadline: Small }
+data Plan { conduct: Conduct, delay: Small, deadline: Small, saved: List<(Small, Small)> }
 type Plans = List<Plan> where it.size <= 5
+
+fn planned_records(entries: [(Small, Small)]) -> List<Record> {
+  entries.map(((time, tenths)) => Record { timestamp: window.earliest + time, mileage: tenths * 5 })
+}
 
 // A delay is an even number of ticks and a deadline is an odd one, since either may win a tie. The
 // names fall, so that the order they're listed in isn't their sorted order.
 fn planned_fake(at: Int, plan: Plan, tick: Duration) -> FakeModule {
   answer: Bus.read_log = match plan.conduct {
-    :sends(entries) => :records(entries.map(((time, tenths)) => {
-      Record { timestamp: window.earliest + time, mileage: tenths * 5 }
-    }))
+    :sends(entries) => :records(planned_records(entries))
     :garbles => :malformed
     :is_absent => :unreachable
   }
@@ -282,15 +284,30 @@ fn planned_fake(at: Int, plan: Plan, tick: Duration) -> FakeModule {
     delay: tick * (2 * plan.delay),
     deadline: tick * (2 * plan.deadline + 1),
     answer,
+    saved: planned_records(plan.saved),
   }
+}
+
+fn planned_fakes(plans: Plans, tick: Duration = 1ms) -> List<FakeModule> {
+  List.filled_by(plans.size, at => planned_fake(at, plans[at], tick))
+}
+
+fn log_in_time(fake: FakeModule) -> List<Record>? {
+  if fake.delay < fake.deadline and fake.answer is :records(records) { records } else { none }
+}
+
+fn without_saved(fakes: [FakeModule]) -> List<FakeModule> {
+  fakes.map(fake => FakeModule { ..fake, saved: [] })
 }
 
 test "the report and the time it takes are those of a plain model" (plans: Plans) {
   sim.set_max_delay(0ms)
   tick = each(1ms, 1h)
-  fakes = List.filled_by(plans.size, at => planned_fake(at, plans[at], tick))
+  all_fakes = planned_fakes(plans, tick)
+  fakes = each(without_saved(all_fakes), all_fakes)
 
   var answered = List<rollback.ModuleLog>(), unanswered = List<Unanswered>(), longest = 0s
+  var evidence = List<Record>()
   for fake in fakes {
     module = fake.name
     longest = max(longest, min(fake.delay, fake.deadline))
@@ -298,19 +315,20 @@ test "the report and the time it takes are those of a plain model" (plans: Plans
       unanswered.push(Unanswered { module, reason: :timed_out })
     } else if fake.answer is :records(records) {
       answered.push(rollback.ModuleLog { module, records })
+      evidence.append(records + fake.saved)
     } else {
       reason: report.Reason = if fake.answer is :malformed { :malformed } else { :unreachable }
       unanswered.push(Unanswered { module, reason })
     }
   }
 
-  records = answered.flat_map(log => log.records)
+  records = evidence + fakes.flat_map(fake => fake.saved)
   has_jump = records.any(a => records.any(b => {
     a.timestamp <= b.timestamp and b.mileage > a.mileage + 10 + (b.timestamp - a.timestamp)
   }))
 
-  verdict: report.Verdict = if records.any(a => {
-    records.any(b => a.timestamp < b.timestamp and b.mileage < a.mileage - 10)
+  verdict: report.Verdict = if evidence.any(a => {
+    evidence.any(b => a.timestamp < b.timestamp and b.mileage < a.mileage - 10)
   }) {
     :rollback
   } else if has_jump or unanswered.any(silent => silent.reason == :malformed) {
@@ -328,4 +346,45 @@ test "the report and the time it takes are those of a plain model" (plans: Plans
   expect found.verdict == verdict
   expect (found.jump is not none) == has_jump
   expect Clock.monotonic() - start == longest
+}
+
+// A module that sends at once what `fake` sends in time and what it has saved.
+fn sending_everything(fake: FakeModule) -> FakeModule {
+  var records = log_in_time(fake) else []
+  for record in fake.saved { records.push_unique(record) }
+  FakeModule { name: fake.name, delay: 0ms, answer: :records(records) }
+}
+
+test "a saved record counts as one that's sent, but a silent module's only in jumps" (
+  plans: Plans,
+) {
+  sim.set_max_delay(0ms)
+  fakes = planned_fakes(plans)
+  found = inspect_fakes(fakes)
+
+  of_all = inspect_fakes(fakes.map(sending_everything))
+  expect found.jump == of_all.jump and found.erratic == of_all.erratic
+
+  of_answered =
+    inspect_fakes(fakes.filter(fake => log_in_time(fake) is not none).map(sending_everything))
+  expect found.findings == of_answered.findings and found.setbacks == of_answered.setbacks
+  expect found.least_mileage == of_answered.least_mileage
+}
+
+test "saved records that are sent again change nothing" (plans: Plans) {
+  sim.set_max_delay(0ms)
+  fakes = planned_fakes(plans).map(fake => {
+    sent = log_in_time(fake) else []
+    FakeModule { ..fake, saved: sent.reversed() + fake.saved.filter(record => sent.has(record)) }
+  })
+
+  expect inspect_fakes(fakes) == inspect_fakes(without_saved(fakes))
+}
+
+test "saved records never make a vehicle clean, and never undo a rollback" (plans: Plans) {
+  sim.set_max_delay(0ms)
+  fakes = planned_fakes(plans)
+  (before, after) = (inspect_fakes(without_saved(fakes)).verdict, inspect_fakes(fakes).verdict)
+  expect after != :clean or before == :clean
+  expect before != :rollback or after == :rollback
 }
