@@ -4,6 +4,9 @@
 //! `module NAME DEADLINE_MS DELAY_MS`, followed by the lines of its reply. A record is a timestamp,
 //! a space and a mileage, and any other line makes that reply malformed. Blank lines and those that
 //! begin with `#` are skipped.
+//!
+//! A line `saved TIMESTAMP MILEAGE`, anywhere among a module's lines, gives it a record from an
+//! earlier inspection, and is no part of its reply.
 use std::error::Error;
 use std::io::{self, BufWriter, Write};
 use std::process::ExitCode;
@@ -12,7 +15,8 @@ use std::{env, fs};
 
 use inspector::{SimulatedModule, SimulatedVehicle};
 use stet_odometer::{
-    inspect, stet, Module, Reading, Reason, Report, Setback, Verdict, Window, DEFAULT_TOLERANCE,
+    inspect, stet, Module, Reading, Reason, Record, Report, Setback, Verdict, Window,
+    DEFAULT_TOLERANCE,
 };
 
 type Result<T> = std::result::Result<T, Box<dyn Error>>;
@@ -63,7 +67,12 @@ fn parse(text: &str) -> Result<(Window, Vec<Module>, SimulatedVehicle)> {
                 modules.push(Module { name: name.into(), deadline, saved: Vec::new() });
                 simulated.push(SimulatedModule { name: name.into(), delay, reply: String::new() });
             }
-            ["window" | "module", ..] => return Err(bad_line().into()),
+            ["saved", timestamp, mileage] => {
+                let number = |word: &str| word.parse().map_err(|_| bad_line());
+                let record = Record { timestamp: number(timestamp)?, mileage: number(mileage)? };
+                modules.last_mut().ok_or_else(bad_line)?.saved.push(record);
+            }
+            ["window" | "module" | "saved", ..] => return Err(bad_line().into()),
             _ => simulated.last_mut().ok_or_else(bad_line)?.reply.extend([line, "\n"]),
         }
     }

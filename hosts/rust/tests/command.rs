@@ -133,11 +133,67 @@ no answer: b (malformed reply)
     assert_eq!(run_on("empty", file), (2, expected.into(), "".into()));
 }
 
+fn file_with_fifth_line(line: &str) -> String {
+    format!(
+        "\
+window 1577836800 1800000000
+module cluster 5000 0
+1750864000 70000
+module engine 5000 0
+{line}
+1750950400 101000
+"
+    )
+}
+
+#[test]
+fn a_saved_record_is_shown_like_any_other_but_not_counted() {
+    let expected = "\
+verdict: rollback
+setback: cluster was behind by 1750864000, short by at least 3050.0 km (low records: 1)
+evidence: engine 10050.0 km at 1750086400, then cluster 7000.0 km at 1750864000
+least mileage: 10100.0 km
+suspect: engine 10050.0 km at 1750086400, then cluster 7000.0 km at 1750864000
+answered: cluster (records: 1)
+answered: engine (records: 1)
+";
+    let file = file_with_fifth_line("saved 1750086400 100500");
+    assert_eq!(run_on("saved", &file), (1, expected.into(), "".into()));
+}
+
+#[test]
+fn a_saved_line_may_be_anywhere_among_its_modules_lines() {
+    let file =
+        "window 0 9\nmodule a 60000 0\n1 1\n  saved\t2  2\n3 3\nsaved 9 9\nmodule b 60000 0\n4 4";
+    let expected = "\
+verdict: clean
+least mileage: 0.9 km
+answered: a (records: 2)
+answered: b (records: 1)
+";
+    assert_eq!(run_on("anywhere", file), (0, expected.into(), "".into()));
+}
+
+#[test]
+fn a_bad_saved_line_gets_no_verdict() {
+    for (line, message) in [
+        ("saved", "can't understand line 5"),
+        ("saved 1750086400", "can't understand line 5"),
+        ("saved 1750086400 many", "can't understand line 5"),
+        ("saved 1750086400 1 2", "can't understand line 5"),
+        ("saved 1750086400 -1", "the module engine has an implausible saved record"),
+    ] {
+        let expected = (3, "".into(), format!("inspector: {message}\n"));
+        assert_eq!(run_on("bad-saved", &file_with_fifth_line(line)), expected);
+    }
+}
+
 #[test]
 fn a_bad_file_gets_no_verdict() {
     for (contents, message) in [
         ("", "the file has no window line"),
         ("window 0 9\n1 1", "can't understand line 2"),
+        ("window 0 9\nsaved 1 1\nmodule a 5 0", "can't understand line 2"),
         ("window 0 9\nmodule a 5", "can't understand line 2"),
         ("window 0 9\nmodule a -5 0", "can't understand line 2"),
         ("window 0 9\nmodule a 5 0\nmodule a 5 0", "the module a is listed twice"),
