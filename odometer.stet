@@ -1,5 +1,7 @@
 // Asks a vehicle's modules for their mileage logs, and reports whether the odometer was wound back.
 
+part proofs/odometer
+
 import tasks
 
 import ./jump
@@ -108,6 +110,7 @@ spec fn accounts_for(found: Report, modules: [Module]) -> Bool {
 
 // `known` has each module's saved records, with what the report says that it sends now.
 spec fn are_known(known: [ModuleLog], modules: [Module], found: Report) -> Bool {
+  opaque
   known.size == modules.size and every i, module in modules {
     known[i].module == module.name
       and (every log in found.answered {
@@ -135,12 +138,13 @@ spec fn outcome_of(heard: Heard) -> Outcome {
 }
 
 // What a module sends now and has saved, or nothing unless its log came in time.
-spec fn evidence_of(module: Module, heard: Heard) -> [Record] {
-  if heard is :whole(:records(sent)) { sent + module.saved } else { [] }
+spec fn evidence_of(module: Module, outcome: Outcome) -> [Record] {
+  if outcome is :records(sent) { sent + module.saved } else { [] }
 }
 
 // A record in `seconds` is later than one in `firsts`, and too low.
 spec fn has_drop(firsts: [Record], seconds: [Record], tolerance: Int) -> Bool {
+  opaque
   any a in firsts {
     any b in seconds {
       b.timestamp > a.timestamp and b.mileage + tolerance < a.mileage
@@ -151,6 +155,7 @@ spec fn has_drop(firsts: [Record], seconds: [Record], tolerance: Int) -> Bool {
 // Two records are further apart, either way, than the tolerance and a drive at 360 km/h can
 // explain.
 spec fn has_gap(firsts: [Record], seconds: [Record], tolerance: Int) -> Bool {
+  opaque
   any a in firsts {
     any b in seconds {
       (a.mileage - b.mileage).abs() > tolerance + (a.timestamp - b.timestamp).abs()
@@ -189,6 +194,8 @@ export fn inspect(modules: [Module], plausible: Window, tolerance: Tolerance) wa
     }
   }
 
+  claim if succeeds { result.is_no_kinder_than_the_logs(tolerance) }
+
   // Each log in the report is one that the bus really gave for that module.
   claim if succeeds {
     every log in result.answered {
@@ -225,7 +232,11 @@ export fn inspect(modules: [Module], plausible: Window, tolerance: Tolerance) wa
   claim if succeeds and result.verdict != :rollback {
     every read_by_deadline(a, _) returned first {
       every read_by_deadline(b, _) returned second {
-        not has_drop(evidence_of(a, first), evidence_of(b, second), tolerance)
+        not has_drop(
+          evidence_of(a, outcome_of(first)),
+          evidence_of(b, outcome_of(second)),
+          tolerance,
+        )
       }
     }
   }
@@ -234,7 +245,11 @@ export fn inspect(modules: [Module], plausible: Window, tolerance: Tolerance) wa
   claim if succeeds and result.verdict == :clean {
     every read_by_deadline(a, _) returned first {
       first is not :whole(:malformed) and every read_by_deadline(b, _) returned second {
-        not has_gap(evidence_of(a, first), evidence_of(b, second), tolerance)
+        not has_gap(
+          evidence_of(a, outcome_of(first)),
+          evidence_of(b, outcome_of(second)),
+          tolerance,
+        )
       }
     }
   }
@@ -244,7 +259,7 @@ export fn inspect(modules: [Module], plausible: Window, tolerance: Tolerance) wa
   claim if succeeds and (result.verdict == :rollback or not result.findings.is_empty()) {
     any read_by_deadline(a, _) returned first {
       any read_by_deadline(b, _) returned second {
-        has_drop(evidence_of(a, first), evidence_of(b, second), tolerance)
+        has_drop(evidence_of(a, outcome_of(first)), evidence_of(b, outcome_of(second)), tolerance)
       }
     }
   }
@@ -281,12 +296,16 @@ export fn inspect(modules: [Module], plausible: Window, tolerance: Tolerance) wa
   spec all_known = known
   found = report.judge(replies, known, tolerance)
 
-  // The proof that a clean vehicle has no gap is slow without this step.
-  prove if found.verdict == :clean {
-    every first in found.accepted(all_known) {
-      every second in found.accepted(all_known) {
-        not has_gap(first.records, second.records, tolerance)
-      }
+  prove are_gathered(all_known, modules, replies)
+  proof follows_the_evidence(found, modules, replies, all_known, tolerance)
+
+  prove every read_by_deadline(asked, _) returned heard {
+    any i, module in modules { module == asked and replies[i].outcome == outcome_of(heard) }
+  }
+
+  prove every i, module in modules {
+    any read_by_deadline(asked, _) returned heard {
+      module == asked and replies[i].outcome == outcome_of(heard)
     }
   }
 

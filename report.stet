@@ -80,7 +80,7 @@ pub spec fn Report.accepted(self, known: [ModuleLog]) -> [ModuleLog] {
   known.filter(log => @answered.any(sent => sent.module == log.module))
 }
 
-spec fn are_consistent(logs: [ModuleLog], tolerance: Int) -> Bool {
+pub spec fn are_consistent(logs: [ModuleLog], tolerance: Int) -> Bool {
   every a in logs {
     every b in logs {
       every earlier in a.records {
@@ -104,6 +104,14 @@ pub spec fn Report.has_right_verdict(self, known: [ModuleLog], tolerance: Int) -
     :rollback => not is_consistent
     :inconclusive => is_consistent and not @leaves_no_doubt(known, tolerance)
   }
+}
+
+// **Saved records never clear a vehicle.** What the modules send now is enough for a clean verdict,
+// and any contradiction in it is a rollback.
+pub spec fn Report.is_no_kinder_than_the_logs(self, tolerance: Int) -> Bool {
+  opaque
+  (if @verdict == :clean { @leaves_no_doubt(@answered, tolerance) })
+    and (@verdict == :rollback or are_consistent(@answered, tolerance))
 }
 
 pub spec fn Report.steady(self, known: [ModuleLog]) -> [ModuleLog] {
@@ -170,12 +178,19 @@ pub fn judge(replies: [Reply], take known: List<ModuleLog>, tolerance: Tolerance
     }
   }
 
+  claim every silent in result.unanswered {
+    any reply in replies {
+      reply.module == silent.module and reply.outcome is :missing(_)
+    }
+  }
+
   claim result.answered.size + result.unanswered.size == replies.size
   claim result.spares_the_silent()
   claim rollback.are_founded(result.findings, result.accepted(old known), tolerance)
   claim rollback.are_complete(result.findings, result.accepted(old known), tolerance)
   claim jump.is_worst(result.jump, old known, tolerance)
   claim result.has_right_verdict(old known, tolerance)
+  claim result.is_no_kinder_than_the_logs(tolerance)
   claim result.overstates_nothing(old known)
   claim result.explains_findings(old known, tolerance)
   claim result.counts_only_the_steady(old known, tolerance)
@@ -258,12 +273,43 @@ pub fn judge(replies: [Reply], take known: List<ModuleLog>, tolerance: Tolerance
       and not are_consistent(all_accepted, tolerance)
   }
 
+  prove found.has_right_verdict(all_known, tolerance)
+  prove every sent in found.answered {
+    any log in all_known {
+      log.module == sent.module and every record in sent.records { log.records.has(record) }
+    }
+  }
+
+  proof more_records_clear_nobody(found, all_known, tolerance)
+
   found
 }
 
 proof fn is_consistent_without_findings(findings: [Finding], logs: [ModuleLog], tolerance: Int) {
   require rollback.are_complete(findings, logs, tolerance)
   claim if findings.is_empty() { are_consistent(logs, tolerance) }
+}
+
+proof fn more_records_clear_nobody(found: Report, known: [ModuleLog], tolerance: Int) {
+  require found.has_right_verdict(known, tolerance)
+  require every sent in found.answered {
+    any log in known {
+      log.module == sent.module and every record in sent.records { log.records.has(record) }
+    }
+  }
+
+  claim found.is_no_kinder_than_the_logs(tolerance)
+
+  prove every sent in found.answered {
+    any log in found.accepted(known) {
+      every record in sent.records { log.records.has(record) }
+    }
+  }
+
+  prove if jump.has_none(known, tolerance) { jump.has_none(found.answered, tolerance) }
+  prove if are_consistent(found.accepted(known), tolerance) {
+    are_consistent(found.answered, tolerance)
+  }
 }
 
 proof fn has_explanation(found: Report, known: [ModuleLog], tolerance: Int) {
@@ -290,6 +336,12 @@ proof fn has_explanation(found: Report, known: [ModuleLog], tolerance: Int) {
     rollback.is_from(found.steady(known), finding.earlier)
       and rollback.is_from(found.steady(known), finding.later)
       and found.setbacks.size > 0
+  } by {
+    if found.findings.first() is some(first) {
+      prove rollback.is_from(found.accepted(known), first.earlier)
+        and rollback.is_from(found.accepted(known), first.later)
+      setback.has_one(first, found.setbacks, found.steady(known), tolerance)
+    }
   }
 }
 

@@ -119,6 +119,14 @@ pub proof fn none_are_needed(logs: [ModuleLog], chosen: [ModuleLog], tolerance: 
     and overstate_nothing([], chosen)
 }
 
+// Logs with a finding have a setback.
+pub proof fn has_one(finding: Finding, setbacks: [Setback], logs: [ModuleLog], tolerance: Int) {
+  require are_complete(setbacks, logs, tolerance)
+  require rollback.is_from(logs, finding.earlier), rollback.is_from(logs, finding.later)
+  require rollback.contradicts(finding.earlier.record, finding.later.record, tolerance)
+  claim setbacks.size > 0
+}
+
 // Returns the setbacks in order of their first low record's timestamp. Ties go to the first-listed
 // module.
 pub fn find_setbacks(logs: [ModuleLog], tolerance: Tolerance) -> List<Setback> {
