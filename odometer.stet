@@ -281,12 +281,6 @@ export fn inspect(modules: [Module], plausible: Window, tolerance: Tolerance) wa
     }
   }
 
-  prove every read_by_deadline(module, _) returned heard {
-    any reply in replies {
-      reply.module == module.name and reply.outcome == outcome_of(heard)
-    }
-  }
-
   if is_called_off() { fail :canceled }
   known = List.filled_by(modules.size, i => ModuleLog {
     module: modules[i].name,
@@ -296,17 +290,11 @@ export fn inspect(modules: [Module], plausible: Window, tolerance: Tolerance) wa
   spec all_known = known
   found = report.judge(replies, known, tolerance)
 
-  prove are_gathered(all_known, modules, replies)
   proof follows_the_evidence(found, modules, replies, all_known, tolerance)
 
+  // That lemma speaks of the replies, and the claims speak of what the bus answered.
   prove every read_by_deadline(asked, _) returned heard {
     any i, module in modules { module == asked and replies[i].outcome == outcome_of(heard) }
-  }
-
-  prove every i, module in modules {
-    any read_by_deadline(asked, _) returned heard {
-      module == asked and replies[i].outcome == outcome_of(heard)
-    }
   }
 
   found

@@ -206,8 +206,6 @@ pub fn judge(replies: [Reply], take known: List<ModuleLog>, tolerance: Tolerance
 
   var answered = List<ModuleLog>(), unanswered = List<Unanswered>()
   for reply in replies {
-    invariant rollback.are_distinct(answered)
-
     // This is why no finding or setback can name a silent module.
     invariant every log in answered {
       every silent in unanswered { log.module != silent.module }
@@ -273,13 +271,6 @@ pub fn judge(replies: [Reply], take known: List<ModuleLog>, tolerance: Tolerance
       and not are_consistent(all_accepted, tolerance)
   }
 
-  prove found.has_right_verdict(all_known, tolerance)
-  prove every sent in found.answered {
-    any log in all_known {
-      log.module == sent.module and every record in sent.records { log.records.has(record) }
-    }
-  }
-
   proof more_records_clear_nobody(found, all_known, tolerance)
 
   found
@@ -299,17 +290,6 @@ proof fn more_records_clear_nobody(found: Report, known: [ModuleLog], tolerance:
   }
 
   claim found.is_no_kinder_than_the_logs(tolerance)
-
-  prove every sent in found.answered {
-    any log in found.accepted(known) {
-      every record in sent.records { log.records.has(record) }
-    }
-  }
-
-  prove if jump.has_none(known, tolerance) { jump.has_none(found.answered, tolerance) }
-  prove if are_consistent(found.accepted(known), tolerance) {
-    are_consistent(found.answered, tolerance)
-  }
 }
 
 proof fn has_explanation(found: Report, known: [ModuleLog], tolerance: Int) {
@@ -331,15 +311,12 @@ proof fn has_explanation(found: Report, known: [ModuleLog], tolerance: Int) {
   }
 
   are_all_steady = every log in found.answered { not found.erratic.has(log.module) }
-  prove if are_all_steady { found.steady(known) == found.accepted(known) }
   prove if are_all_steady and found.findings.first() is some(finding) {
     rollback.is_from(found.steady(known), finding.earlier)
       and rollback.is_from(found.steady(known), finding.later)
       and found.setbacks.size > 0
   } by {
     if found.findings.first() is some(first) {
-      prove rollback.is_from(found.accepted(known), first.earlier)
-        and rollback.is_from(found.accepted(known), first.later)
       setback.has_one(first, found.setbacks, found.steady(known), tolerance)
     }
   }

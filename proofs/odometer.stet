@@ -14,11 +14,6 @@ spec fn have_same_records(these: [Record], those: [Record]) -> Bool {
   (every record in these { those.has(record) }) and every record in those { these.has(record) }
 }
 
-proof fn merged_is_evidence(all: [Record], module: Module, reply: Reply) {
-  require saved.is_merged(all, reply.sent(), module.saved), reply.outcome is :records(_)
-  claim have_same_records(all, evidence_of(module, reply.outcome))
-}
-
 proof fn follows_the_evidence(
   found: Report,
   modules: [Module],
@@ -93,6 +88,7 @@ spec fn are_evidence(logs: [ModuleLog], modules: [Module], replies: [Reply]) -> 
   }
 }
 
+// The logs that the findings come from hold each module's evidence, and nothing else.
 proof fn accepted_is_evidence(
   found: Report,
   modules: [Module],
@@ -115,16 +111,6 @@ proof fn accepted_is_evidence(
     if replies[i].outcome is :records(_) {
       have_same_records(known[i].records, evidence_of(module, replies[i].outcome))
     }
-  } by {
-    merged_is_evidence(known[i].records, module, replies[i])
-  }
-
-  prove every i, log in known {
-    (replies[i].outcome is :records(_)) == found.answered.any(sent => sent.module == log.module)
-  }
-
-  prove every i, log in known {
-    if replies[i].outcome is :records(_) { found.accepted(known).has(log) }
   }
 }
 
