@@ -1,19 +1,27 @@
 # Odometer rollback detector
-A library for Rust diagnostic tools. It asks a vehicle's modules for their mileage logs, all at once and each with its own deadline, and looks for a later record that shows less distance than an earlier one. Mileage is in tenths of a kilometer, and timestamps are in seconds since 1970.
+A library for Rust diagnostic tools. It asks a vehicle's modules for their mileage logs, all at once and each with its own deadline, and looks for a later record that shows less distance than an earlier one. It can also compare them with records that you saved at earlier inspections. Mileage is in tenths of a kilometer, and timestamps are in seconds since 1970.
 
 The report has what was wound back and by how much, the suspect pairs, the worst jump if there is one, the modules that answered with their logs, the modules that didn't with the reason, and a verdict:
 
 | Verdict | When |
 |-|-|
 | `Rollback` | A later record is lower than an earlier one by more than the tolerance. |
-| `Clean` | At least two modules sent records, no reply was malformed, and no two records contradict or make a jump. |
-| `Inconclusive` | No records contradict, but fewer than two modules sent any, a reply was malformed, or there's a jump. |
+| `Clean` | At least two modules send records now, no reply was malformed, and no two records contradict or make a jump. |
+| `Inconclusive` | No records contradict, but fewer than two modules send any now, a reply was malformed, or there's a jump. |
 
 A record that reads too low is listed once for each module that contradicts it, beside that module's highest earlier record. NOTES.md has this and the other rules.
 
 A *jump* is a rise that no vehicle could drive: one record has the same or a later timestamp than another, and is higher by more than the tolerance plus a tenth of a kilometer for each second between them (360 km/h). It isn't a finding. The report gives the one that passes that limit by the most, whatever the verdict. Ties go to the earliest lower record, then the earliest higher record, then the first-listed module for the lower, and then for the higher.
 
 **Clocks are taken as exact.** So a module whose clock is off can give an honest vehicle a finding or a jump. To allow for that, widen the tolerance, which is 1.0 km by default: add the distance that the vehicle could cover in the time that its clocks may differ. For two minutes at up to 180 km/h that's 6.0 km, so pass 70. The same goes for modules that give only dates, where that time is a day. A rollback that's within the wider tolerance is then missed.
+
+## Saved records
+A vehicle whose modules were all wound back and wiped agrees with itself. To catch it, put the records that a module sent at earlier inspections in its `saved`, in any order. Each is compared with all the others, saved or new, and is shown like any other record of its module.
+
+- One is ignored if it has the same timestamp and mileage as a record that its module sends now, or as one given before it.
+- The log that the report lists for a module is just what it sends now.
+- One with a negative mileage, or a timestamp outside the window, is refused with `ImplausibleSavedRecord` before any module is asked. So have the window reach back to your oldest.
+- **A module that doesn't answer is never accused.** Its saved records count only in the jump and the erratic modules. They give no finding and change no figure, so a vehicle can be `Clean` though they contradict other records. Look at `unanswered`, and ask again.
 
 ## What was wound back
 One rollback can give thousands of findings, so every report sums them up, whatever its verdict:
@@ -27,8 +35,8 @@ Records in one second are taken lowest first. A loss or a least mileage above 92
 **What logs can't settle:**
 - A replaced module looks like a wound-back one.
 - A reading that's too high raises the figures, unless it makes its module erratic. So can rounding or a wrong clock.
-- Two records in one second have no order. If a module was wound back between them, the figures can be too high by that much, which is within the tolerance unless the module is erratic.
-- An erratic module gets no setback, even if it really was wound back. Its findings are still listed.
+- Two records in one second have no order, so it's taken that no module is wound back between them. If one was, the figures can be too high by that much, which is within the tolerance unless the module is erratic.
+- An erratic module gets no setback, even if it really was wound back. Its findings are still listed. A saved record can make a module erratic too.
 
 ## Try it
     stet release odometer.stet --lib rust -o dist/rust
@@ -55,6 +63,8 @@ Erratic modules come right after the verdict, and a setback that doesn't begin w
 If there's a jump, it comes after any suspect lines, with the lower record first:
 
     jump: cluster 90000.0 km at 1750000000, then engine 143000.0 km at 1750000001
+
+In the file, a line `saved TIMESTAMP MILEAGE` among a module's lines gives it a saved record.
 
 It exits with 0 for clean, 1 for rollback, 2 for inconclusive and 3 for an error.
 
@@ -94,30 +104,34 @@ fn main() -> Result<(), Box<dyn std::error::Error>> {
 - Return `Malformed` for a reply that you can't decode, and `Unreachable` for a module that you can't reach. An `Err` ends the whole inspection with no report.
 - Don't block in `read_log`. A deadline works by dropping its future, so blocking holds up every module and every deadline. An answer that's waiting afterward is used, even if it came late, but a read that had more to do may time out.
 - Dropping the inspection's future cancels it, and drops the reads that are under way.
-- A module that's listed twice, a deadline that isn't positive, a window that ends before it begins and a negative tolerance are refused.
+- A module that's listed twice, a deadline that isn't positive, a window that ends before it begins and a negative tolerance are refused. Any of those comes before an implausible saved record.
 
-Three logs of a million records each take under a second and 300 MB if they're clean and in order of time, or about 1.5 s if they're shuffled. If half of those records read too low, the 4.5 million findings take about 2 s and 1.3 GB. If every record is a fall, the 9 million findings and 3 million setbacks take about 5 s and 3.7 GB.
+Three logs of a million records each take under a second and 300 MB if they're clean and in order of time, or about 1.5 s if they're shuffled. If half of those records read too low, the 4.5 million findings take about 2 s and 1.3 GB. If every record is a fall, the 9 million findings and 3 million setbacks take about 5 s and 3.7 GB. Clean logs with a million saved records each take under a second and 400 MB if those are all sent again, or about 2 s and 500 MB if none is.
 
 ## What's proved
-For every report that `inspect` returns, whatever the modules send:
+Here a module's *records* are its log in the report, if it has one, and each of its saved records that isn't in that log, once. So a saved record that's sent again adds nothing.
+
+For every report that `inspect` returns, whatever the modules send and whatever you saved:
 - Each module that you listed was asked exactly once, with your window, and is in the report exactly once, as having answered or not.
 - Each log that came in time and passed the check below is in it, exactly as your `Bus` returned it for that module. No other log is.
 - Each other module has the right reason: malformed or unreachable if that was its answer in time, and otherwise timed out.
 - No finding names a module that's listed as not having answered.
-- Each finding cites two records from those logs, and the later one is lower by more than the tolerance.
-- If any two records in those logs contradict, a finding names both modules, cites the later record, and shows at least as large a drop.
-- It gives a jump exactly when two records in those logs make one. That jump is the worst, with ties broken as above, and cites two records that the named modules sent.
-- The verdict is the one that the table above gives for those logs and reasons. So a drop between two of their records is always a rollback, and nothing else is: neither a malformed reply nor a jump causes or hides a finding among those logs.
-- It's never clean if a reply that came in time was malformed, or if two records in those logs are further apart, either way, than the tolerance and a drive at 360 km/h can explain.
+- Each finding cites two records of modules that answered, and the later one is lower by more than the tolerance.
+- If any two records of modules that answered contradict, a finding names both modules, cites the later record, and shows at least as large a drop.
+- It gives a jump exactly when two records make one, whether or not their modules answered. That jump is the worst, with ties broken as above, and cites two records of the named modules.
+- The verdict is the one that the table above gives, where only records of modules that answered can contradict. So a drop between two of those is always a rollback, and nothing else is: neither a malformed reply nor a jump causes or hides a finding among them.
+- Saved records never clear a vehicle. It's clean only if the logs alone are, and it's a rollback whenever they alone contradict.
+- It's never clean if a reply that came in time was malformed, or if two records of modules that answered are further apart, either way, than the tolerance and a drive at 360 km/h can explain.
 - The erratic modules are exactly those with a jump between two of their own records.
-- No setback or its evidence names a module that's erratic or didn't answer, and the setbacks and the least mileage depend only on the steady modules' logs and the tolerance.
-- Each setback's evidence is one of the report's findings, with that module's record as the later one, and its loss is at least that drop. A rollback always has a setback or an erratic module.
+- No setback or its evidence names a module that's erratic or didn't answer, and the setbacks and the least mileage depend only on the steady modules' records and the tolerance.
+- Each setback's evidence is one of the report's findings, with that module's record as the later one, and its loss is at least that drop. A rollback always has a setback or an erratic module that answered.
 - A steady module's setbacks count, in all, exactly as many low records as it has. For each of those records, one of them had begun by then, and its evidence shows at least as large a drop.
 - No figure is overstated. If the steady modules count exactly, on exact clocks, and are only ever wound back, though never between two records of one second, then each is short by at least its loss by the time of the evidence, and the vehicle has gone at least the least mileage.
-- There's a least mileage exactly when a steady module sent a record, and it's no lower than any of their records.
+- There's a least mileage exactly when a steady module has a record, and it's no lower than any of their records.
 
 It's also proved that:
 - A list of modules is refused for a duplicate exactly when it has one, and then none is asked. The error names a module that's listed twice.
+- A list with no duplicate is refused for a saved record exactly when one has a negative mileage or a timestamp outside the window, and then no module is asked. The error names the first-listed module that has one.
 - Its only other failure is `Canceled`, and that comes only when Stet's runtime says that the call was canceled. An `Err` or a panic from your `Bus` ends the call from outside, where no proof reaches.
 - The library's own code never panics. It can still run out of memory, since a log may be of any size.
 
@@ -131,5 +145,6 @@ It's also proved that:
 - That the modules are asked at once, so that the call waits only as long as the slowest one, and that they're reported in the order you listed them. Generated vehicles are compared with a plain model for these.
 - That a record that reads too low is listed no more than once for each module that contradicts it.
 - Where each setback begins and so which low records it holds, the times that it gives, the ties for its evidence, and the order of setbacks. Also that a loss and the least mileage include all that the rules above add to them. Generated logs are compared with a plain model for these.
+- That the whole report, down to the order of its findings, is the same with saved records that are all sent again as with none.
 - That the erratic modules are in the order you listed them.
-- From Rust, by test/hosts.sh: a `Bus` that blocks, floods the library or returns an `Err`, a read that's dropped at its deadline, an inspection that's dropped part way, inspections on several threads, and the command in hosts/rust.
+- From Rust, by test/hosts.sh: that a bad deadline, window or tolerance is refused before a saved record is, a `Bus` that blocks, floods the library or returns an `Err`, a read that's dropped at its deadline, an inspection that's dropped part way, inspections on several threads, and the command in hosts/rust.
