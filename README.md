@@ -9,7 +9,7 @@ The report has what was wound back and by how much, the suspect pairs, the worst
 | `Clean` | At least two modules send records now, no reply was malformed, and no two records contradict or make a jump. |
 | `Inconclusive` | No records contradict, but fewer than two modules send any now, a reply was malformed, or there's a jump. |
 
-A record that reads too low is listed once for each module that contradicts it, beside that module's highest earlier record. NOTES.md has this and the other rules.
+Only records of modules that answered can contradict, saved ones included. A record that reads too low is listed once for each module that contradicts it, beside that module's highest earlier record. NOTES.md has this and the other rules.
 
 A *jump* is a rise that no vehicle could drive: one record has the same or a later timestamp than another, and is higher by more than the tolerance plus a tenth of a kilometer for each second between them (360 km/h). It isn't a finding. The report gives the one that passes that limit by the most, whatever the verdict. Ties go to the earliest lower record, then the earliest higher record, then the first-listed module for the lower, and then for the higher.
 
@@ -119,7 +119,7 @@ For every report that `inspect` returns, whatever the modules send and whatever 
 - Each finding cites two records of modules that answered, and the later one is lower by more than the tolerance.
 - If any two records of modules that answered contradict, a finding names both modules, cites the later record, and shows at least as large a drop.
 - It gives a jump exactly when two records make one, whether or not their modules answered. That jump is the worst, with ties broken as above, and cites two records of the named modules.
-- The verdict is the one that the table above gives, where only records of modules that answered can contradict. So a drop between two of those is always a rollback, and nothing else is: neither a malformed reply nor a jump causes or hides a finding among them.
+- The verdict is the one that the table above gives. So a drop between two records of modules that answered is always a rollback, and nothing else is: neither a malformed reply nor a jump causes or hides a finding among them.
 - Saved records never clear a vehicle. It's clean only if the logs alone are, and it's a rollback whenever they alone contradict.
 - It's never clean if a reply that came in time was malformed, or if two records of modules that answered are further apart, either way, than the tolerance and a drive at 360 km/h can explain.
 - The erratic modules are exactly those with a jump between two of their own records.
