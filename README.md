@@ -109,33 +109,46 @@ fn main() -> Result<(), Box<dyn std::error::Error>> {
 Three logs of a million records each take under a second and 300 MB if they're clean and in order of time, or about 1.5 s if they're shuffled. If half of those records read too low, the 4.5 million findings take about 2 s and 1.3 GB. If every record is a fall, the 9 million findings and 3 million setbacks take about 5 s and 3.7 GB. Clean logs with a million saved records each take under a second and 400 MB if those are all sent again, or about 2 s and 500 MB if none is.
 
 ## What's proved
-Here a module's *records* are its log in the report, if it has one, and each of its saved records that isn't in that log, once. So a saved record that's sent again adds nothing.
+Two terms are used throughout:
+- A module's *records* are its log in the report, if it has one, and each of its saved records that isn't in that log, once. So a saved record that's sent again adds nothing.
+- An answer is *in time* if the library took it in before it stopped waiting for that module. When it stops isn't proved: see "Where the proofs stop".
 
-For every report that `inspect` returns, whatever the modules send and whatever you saved:
+The rules below are proved for every report that `inspect` returns, whatever the modules send and whatever you saved.
+
+**The modules**
 - Each module that you listed was asked exactly once, with your window, and is in the report exactly once, as having answered or not.
-- Each log that came in time and passed the check below is in it, exactly as your `Bus` returned it for that module. No other log is.
+- Each log that came in time and passed the check on every reply (below) is in the report, exactly as your `Bus` returned it for that module. No other log is.
 - Each other module has the right reason: malformed or unreachable if that was its answer in time, and otherwise timed out.
-- No finding names a module that's listed as not having answered.
+
+**The verdict and the findings.** Only the modules that answered are searched for contradictions. So a vehicle can be clean though a silent module's saved records contradict the others, or each other.
+- The verdict is the one that the table above gives. It's a rollback exactly when two records of modules that answered contradict, even if there's also a malformed reply or a jump.
+- It's never clean if a reply that came in time was malformed, or if two records of modules that answered are further apart, either way, than the tolerance and a drive at 360 km/h can explain.
+- Saved records never clear a vehicle. It's clean only if the logs alone are, and it's a rollback whenever they alone contradict.
+- No finding names a module that didn't answer.
 - Each finding cites two records of modules that answered, and the later one is lower by more than the tolerance.
 - If any two records of modules that answered contradict, a finding names both modules, cites the later record, and shows at least as large a drop.
-- It gives a jump exactly when two records make one, whether or not their modules answered. That jump is the worst, with ties broken as above, and cites two records of the named modules.
-- The verdict is the one that the table above gives. So a drop between two records of modules that answered is always a rollback, and nothing else is: neither a malformed reply nor a jump causes or hides a finding among them.
-- Saved records never clear a vehicle. It's clean only if the logs alone are, and it's a rollback whenever they alone contradict.
-- It's never clean if a reply that came in time was malformed, or if two records of modules that answered are further apart, either way, than the tolerance and a drive at 360 km/h can explain.
-- The erratic modules are exactly those with a jump between two of their own records.
-- No setback or its evidence names a module that's erratic or didn't answer, and the setbacks and the least mileage depend only on the steady modules' records and the tolerance.
-- Each setback's evidence is one of the report's findings, with that module's record as the later one, and its loss is at least that drop. A rollback always has a setback or an erratic module that answered.
-- A steady module's setbacks count, in all, exactly as many low records as it has. For each of those records, one of them had begun by then, and its evidence shows at least as large a drop.
-- No figure is overstated. If the steady modules count exactly, on exact clocks, and are only ever wound back, though never between two records of one second, then each is short by at least its loss by the time of the evidence, and the vehicle has gone at least the least mileage.
-- There's a least mileage exactly when a steady module has a record, and it's no lower than any of their records.
 
-It's also proved that:
+**Jumps.** Every module's records count here, whether or not it answered.
+- The report gives a jump exactly when two records make one. That jump is the worst, with ties broken as above, and cites two records of the named modules.
+- The erratic modules are exactly those with a jump between two of their own records.
+
+**Setbacks and the least mileage**
+- They depend only on the steady modules' records and the tolerance. No setback or its evidence names a module that's erratic or didn't answer.
+- A rollback always has a setback, or an erratic module that answered.
+- Each setback's evidence is one of the report's findings, with that module's record as the later one, and its loss is at least that drop.
+- A steady module's setbacks count, in all, exactly as many low records as it has. Each low record is covered by a setback that began no later, and whose evidence shows at least as large a drop.
+- There's a least mileage exactly when a steady module has a record, and it's no lower than any steady module's record.
+- No figure is overstated: each module is short by at least its loss by the time of the evidence, and the vehicle has gone at least the least mileage. This holds if the steady modules count exactly, on exact clocks, and are only ever wound back, though never between two records of one second. One false record in a steady module, too high or too low, can make the figures far too high.
+
+It's also proved of every call that passes the check on its arguments (below) that:
 - A list of modules is refused for a duplicate exactly when it has one, and then none is asked. The error names a module that's listed twice.
 - A list with no duplicate is refused for a saved record exactly when one has a negative mileage or a timestamp outside the window, and then no module is asked. The error names the first-listed module that has one.
 - Its only other failure is `Canceled`, and that comes only when Stet's runtime says that the call was canceled. An `Err` or a panic from your `Bus` ends the call from outside, where no proof reaches.
 - The library's own code never panics. It can still run out of memory, since a log may be of any size.
 
-**Where the proofs stop.** "In time" means that Stet's `tasks.within` didn't report the wait as interrupted, which is also so for a late answer that came while the thread was held. A claim can't name that function or `tasks.is_canceled`, so each is wrapped in a short function, `read_by_deadline` and `is_called_off`. It's only tested that those two pass on what the runtime says, that each module is cut off at its own deadline, and that an answer isn't lost because the thread was busy when it came. The proofs also assume Stet's standard library and its Rust binding, and that your `Bus` doesn't call `inspect` itself.
+**Where the proofs stop.** They say nothing about how long anything takes. It's only tested that the call ends, that each module gets its whole deadline and no more, that a timeout or a cancel is passed on as Stet's runtime reports it, and that an answer isn't lost because the thread was busy when it came. That last has a known bug, which REVIEWS.md describes: if a huge log or a `Bus` that blocks takes the thread in the last millisecond before a module's deadline, that module can be listed as timed out though it answered, and the vehicle can then come out clean.
+
+The proofs assume that Stet's standard library and its Rust binding are right, that the search for setbacks ends, and that your `Bus` doesn't call `inspect` itself.
 
 **Checked on every call:** the deadlines, the window and the tolerance that you pass.
 
