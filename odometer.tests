@@ -187,8 +187,7 @@ fn inspect_with_silent_cluster(entries: [(Int, Int)]) -> Report {
 test "a silent module's saved records accuse nobody, and change no figure" {
   found = inspect_with_silent_cluster([(1400, 900), (1600, 100)])
   expect found.findings.is_empty() and found.setbacks.is_empty() and found.least_mileage == 700
-  expect found.verdict
-    == if found.unanswered[0].reason == :malformed { :inconclusive } else { :clean }
+  expect found.verdict == :inconclusive
 }
 
 test "a silent module's saved records can make a jump, and make it erratic" {

@@ -162,6 +162,27 @@ answered: engine (records: 1)
 }
 
 #[test]
+fn a_silent_module_whose_saved_record_contradicts_the_others_is_inconclusive() {
+    let file = "\
+window 1577836800 1800000000
+module cluster 20 60000
+saved 1750000000 100000
+module engine 60000 0
+1750864000 70000
+module body 60000 0
+1750864000 70000
+";
+    let expected = "\
+verdict: inconclusive
+least mileage: 7000.0 km
+answered: engine (records: 1)
+answered: body (records: 1)
+no answer: cluster (timed out)
+";
+    assert_eq!(run_on("unplugged", file), (2, expected.into(), "".into()));
+}
+
+#[test]
 fn a_saved_line_may_be_anywhere_among_its_modules_lines() {
     let file =
         "window 0 9\nmodule a 60000 0\n1 1\n  saved\t2  2\n3 3\nsaved 9 9\nmodule b 60000 0\n4 4";

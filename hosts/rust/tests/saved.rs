@@ -1,4 +1,5 @@
 //! Tests the records that a caller saved from earlier inspections, across the real binding.
+use std::future::pending;
 use std::sync::atomic::{AtomicUsize, Ordering};
 use std::time::{Duration, Instant};
 
@@ -130,6 +131,43 @@ fn a_module_with_only_saved_records_is_a_witness_but_no_source() {
     assert_eq!(report.verdict, Verdict::Rollback);
     let (earlier, later) = (cluster((0, 100_000)), engine((1, 70_000)));
     assert_eq!(report.findings, [Finding { earlier, later }]);
+}
+
+#[test]
+fn unplugging_a_module_does_not_clear_a_vehicle_that_its_saved_records_contradict() {
+    struct Unplugged(Reason);
+    impl Bus for Unplugged {
+        async fn read_log(&self, name: String, _: Window) -> Result<BusReadLog, stet::BoxError> {
+            Ok(match (name.as_str(), self.0) {
+                ("cluster", Reason::Unreachable) => BusReadLog::Unreachable,
+                ("cluster", _) => pending().await,
+                _ => BusReadLog::Records(records(&[(10, 70_000)])),
+            })
+        }
+    }
+
+    let cases: [(&[Entry], _); 5] = [
+        (&[(0, 100_000)], Verdict::Inconclusive),
+        (&[(0, 70_011)], Verdict::Inconclusive),
+        (&[(11, 69_989)], Verdict::Inconclusive),
+        (&[(0, 60_000), (1, 50_000)], Verdict::Inconclusive),
+        (&[(0, 70_010)], Verdict::Clean),
+    ];
+    for (saved, verdict) in cases {
+        for reason in [Reason::TimedOut, Reason::Unreachable] {
+            let mut modules = with_saved([records(saved), vec![], vec![]]);
+            modules[0].deadline = stet::Micros(20_000);
+            let report =
+                stet::block_on(inspect(&modules, &WINDOW, 10, &Unplugged(reason))).unwrap();
+            assert_eq!(report.unanswered, [Unanswered { module: "cluster".into(), reason }]);
+            assert_eq!(
+                (report.verdict, report.least_mileage),
+                (verdict, Some(70_000)),
+                "{saved:?}"
+            );
+            assert_eq!((report.findings, report.setbacks, report.jump), (vec![], vec![], None));
+        }
+    }
 }
 
 #[test]
