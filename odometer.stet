@@ -142,6 +142,11 @@ spec fn evidence_of(module: Module, outcome: Outcome) -> [Record] {
   if outcome is :records(sent) { sent + module.saved } else { [] }
 }
 
+// What a module sends now and has saved, whether or not it answered.
+spec fn records_of(module: Module, outcome: Outcome) -> [Record] {
+  if outcome is :records(sent) { sent + module.saved } else { module.saved }
+}
+
 // A record in `seconds` is later than one in `firsts`, and too low.
 spec fn has_drop(firsts: [Record], seconds: [Record], tolerance: Int) -> Bool {
   opaque
@@ -241,15 +246,13 @@ export fn inspect(modules: [Module], plausible: Window, tolerance: Tolerance) wa
     }
   }
 
-  // A buyer is never told "clean" when a reply was thrown away, or two readings can't both be true.
+  // A buyer is never told "clean" when a reply was thrown away, or two readings can't both be true,
+  // whichever modules were silent.
   claim if succeeds and result.verdict == :clean {
     every read_by_deadline(a, _) returned first {
       first is not :whole(:malformed) and every read_by_deadline(b, _) returned second {
-        not has_gap(
-          evidence_of(a, outcome_of(first)),
-          evidence_of(b, outcome_of(second)),
-          tolerance,
-        )
+        (firsts, seconds) = (records_of(a, outcome_of(first)), records_of(b, outcome_of(second)))
+        not has_drop(firsts, seconds, tolerance) and not has_gap(firsts, seconds, tolerance)
       }
     }
   }

@@ -299,6 +299,10 @@ fn without_saved(fakes: [FakeModule]) -> List<FakeModule> {
   fakes.map(fake => FakeModule { ..fake, saved: [] })
 }
 
+fn contradict(records: [Record]) -> Bool {
+  records.any(a => records.any(b => a.timestamp < b.timestamp and b.mileage < a.mileage - 10))
+}
+
 test "the report and the time it takes are those of a plain model" (plans: Plans) {
   sim.set_max_delay(0ms)
   tick = each(1ms, 1h)
@@ -326,11 +330,11 @@ test "the report and the time it takes are those of a plain model" (plans: Plans
     a.timestamp <= b.timestamp and b.mileage > a.mileage + 10 + (b.timestamp - a.timestamp)
   }))
 
-  verdict: report.Verdict = if evidence.any(a => {
-    evidence.any(b => a.timestamp < b.timestamp and b.mileage < a.mileage - 10)
-  }) {
+  verdict: report.Verdict = if contradict(evidence) {
     :rollback
-  } else if has_jump or unanswered.any(silent => silent.reason == :malformed) {
+  } else if contradict(records)
+      or has_jump
+      or unanswered.any(silent => silent.reason == :malformed) {
     :inconclusive
   } else if answered.count(log => log.records.size > 0) >= 2 {
     :clean
@@ -386,4 +390,13 @@ test "saved records never make a vehicle clean, and never undo a rollback" (plan
   (before, after) = (inspect_fakes(without_saved(fakes)).verdict, inspect_fakes(fakes).verdict)
   expect after != :clean or before == :clean
   expect before != :rollback or after == :rollback
+}
+
+// The records are 100 seconds apart, since a jump would rule out a clean verdict anyway.
+test "no vehicle is clean if any two of its records contradict" (entries: List<(Small, Small)>) {
+  cluster = entries.map(((time, tenths)) => (1150 + 100 * time, 680 + 5 * tenths))
+  records = (cluster + [(1500, 700)]).map(((timestamp, mileage)) => Record { timestamp, mileage })
+  found = inspect_with_silent_cluster(cluster)
+  expect found.findings.is_empty() and found.setbacks.is_empty() and found.least_mileage == 700
+  if contradict(records) { expect found.verdict == :inconclusive }
 }

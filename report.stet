@@ -92,6 +92,7 @@ pub spec fn are_consistent(logs: [ModuleLog], tolerance: Int) -> Bool {
 
 spec fn Report.leaves_no_doubt(self, known: [ModuleLog], tolerance: Int) -> Bool {
   @has_two_sources()
+    and are_consistent(known, tolerance)
     and jump.has_none(known, tolerance)
     and every silent in @unanswered { silent.reason != :malformed }
 }

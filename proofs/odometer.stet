@@ -42,14 +42,31 @@ proof fn follows_the_evidence(
   claim every i, a in modules {
     every j, b in modules {
       (firsts, seconds) = (evidence_of(a, replies[i].outcome), evidence_of(b, replies[j].outcome))
-      (if found.verdict != :rollback { not has_drop(firsts, seconds, tolerance) })
-        and if found.verdict == :clean { not has_gap(firsts, seconds, tolerance) }
+      if found.verdict != :rollback { not has_drop(firsts, seconds, tolerance) }
     }
   } by {
     accepted_is_evidence(found, modules, replies, known)
     no_harm_within(
       evidence_of(a, replies[i].outcome),
       evidence_of(b, replies[j].outcome),
+      found,
+      known,
+      tolerance,
+    )
+  }
+
+  claim every i, a in modules {
+    every j, b in modules {
+      (firsts, seconds) = (records_of(a, replies[i].outcome), records_of(b, replies[j].outcome))
+      if found.verdict == :clean {
+        not has_drop(firsts, seconds, tolerance) and not has_gap(firsts, seconds, tolerance)
+      }
+    }
+  } by {
+    records_are_known(modules, replies, known)
+    no_doubt_within(
+      records_of(a, replies[i].outcome),
+      records_of(b, replies[j].outcome),
       found,
       known,
       tolerance,
@@ -140,5 +157,27 @@ proof fn no_harm_within(
   require is_within(firsts, found.accepted(known)), is_within(seconds, found.accepted(known))
   require found.has_right_verdict(known, tolerance), tolerance >= 0
   claim if found.verdict != :rollback { not has_drop(firsts, seconds, tolerance) }
-  claim if found.verdict == :clean { not has_gap(firsts, seconds, tolerance) }
+}
+
+proof fn records_are_known(modules: [Module], replies: [Reply], known: [ModuleLog]) {
+  require are_gathered(known, modules, replies)
+  claim every i, module in modules { is_within(records_of(module, replies[i].outcome), known) }
+
+  prove every i, module in modules {
+    have_same_records(known[i].records, records_of(module, replies[i].outcome))
+  }
+}
+
+proof fn no_doubt_within(
+  firsts: [Record],
+  seconds: [Record],
+  found: Report,
+  known: [ModuleLog],
+  tolerance: Int,
+) {
+  require is_within(firsts, known), is_within(seconds, known)
+  require found.has_right_verdict(known, tolerance), tolerance >= 0
+  claim if found.verdict == :clean {
+    not has_drop(firsts, seconds, tolerance) and not has_gap(firsts, seconds, tolerance)
+  }
 }
