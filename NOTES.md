@@ -1,14 +1,14 @@
 # Notes
 
 ## Open questions
-- **Should the saved records of a module that doesn't answer be evidence of a rollback?** The ticket on saved records compares every one, but rules 1 and 11 outrank it. So they count only in the jump and the erratic modules, and not in the findings, the setbacks or the least mileage. Say that the cluster has 10000.0 km saved and now times out, and the engine and the body have nothing saved and send 7000.0 km. That's clean, since a finding would have to name the cluster. Calling it a rollback would take a change to rule 1, and calling it inconclusive a change to rules 3 and 4.
+None.
 
 ## Rules that must always hold
 A module's *records* are those that it sends now, and those that the caller saved from earlier inspections.
 
 1. **No silent module is accused.** A module that timed out, sent a malformed reply or couldn't be reached is never named in a finding, even if it has saved records.
 2. **Every finding has evidence.** It cites two records that the named modules sent, now or earlier, and the later one is lower than the earlier one by more than the tolerance.
-3. **Clean means checked.** The verdict is clean exactly when at least two different modules send records now, no module is listed as malformed, no two records of modules that answered contradict, and no two records make a jump.
+3. **Clean means checked.** The verdict is clean exactly when at least two different modules send records now, no module is listed as malformed, and no two records contradict or make a jump, whether or not their modules answered.
 4. **No rollback is missed.** If two records of modules that answered contradict, the verdict is rollback and the later record is cited, however few modules answered.
 5. **Every module is accounted for.** Each one that was asked is listed once, as having answered or not.
 6. **One bad module doesn't spoil the inspection.** The modules are asked at once. One that hangs costs only its own answer and its own deadline. One that sends nonsense also costs the clean verdict, but never another module's answer or a finding. The limit is that an inspection runs on the caller's thread, which a `Bus` that blocks, a huge log or the caller's other work can hold past a deadline. An answer that's waiting when the thread comes free is used, even if it came late, and a read that needed the thread meanwhile may time out.
@@ -23,6 +23,7 @@ A module's *records* are those that it sends now, and those that the caller save
 ## Other rules
 - A saved record is ignored if it has the same timestamp and mileage as one that its module sends now, or as one given before it for that module. Repeats in what a module sends still count.
 - The log that a report lists for a module is just what it sends now.
+- If each pair of records that contradicts has a silent module's saved record, the verdict is inconclusive, with no finding and no change in any figure.
 - A saved record with a negative mileage, or a timestamp outside the window, has the call refused before any module is asked. The error names the first-listed module that has one. Every other refusal comes first.
 - A lower and a higher record make a *jump* if the higher has the same or a later timestamp, and is higher by more than the tolerance plus a tenth of a kilometer for each second between them (360 km/h). They may be from one module or two.
 - The worst jump is the one that passes its limit by the most. Ties go to the earliest lower record, then the earliest higher record, then the first-listed module for the lower, and then for the higher.

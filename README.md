@@ -5,11 +5,11 @@ The report has what was wound back and by how much, the suspect pairs, the worst
 
 | Verdict | When |
 |-|-|
-| `Rollback` | A later record is lower than an earlier one by more than the tolerance. |
-| `Clean` | At least two modules send records now, no reply was malformed, and no two records contradict or make a jump. |
-| `Inconclusive` | No records contradict, but fewer than two modules send any now, a reply was malformed, or there's a jump. |
+| `Rollback` | Two records of modules that answered *contradict*: the later one is lower than the earlier one by more than the tolerance. |
+| `Clean` | At least two modules send records now, no reply was malformed, and no two records contradict or make a jump, whether or not their modules answered. |
+| `Inconclusive` | It's no rollback, but fewer than two modules send records now, a reply was malformed, there's a jump, or a silent module's saved record contradicts another record. |
 
-Only records of modules that answered can contradict, saved ones included. A record that reads too low is listed once for each module that contradicts it, beside that module's highest earlier record. NOTES.md has this and the other rules.
+Only records of modules that answered give findings, saved ones included. A record that reads too low is listed once for each module that contradicts it, beside that module's highest earlier record. NOTES.md has this and the other rules.
 
 A *jump* is a rise that no vehicle could drive: one record has the same or a later timestamp than another, and is higher by more than the tolerance plus a tenth of a kilometer for each second between them (360 km/h). It isn't a finding. The report gives the one that passes that limit by the most, whatever the verdict. Ties go to the earliest lower record, then the earliest higher record, then the first-listed module for the lower, and then for the higher.
 
@@ -21,7 +21,7 @@ A vehicle whose modules were all wound back and wiped agrees with itself. To cat
 - One is ignored if it has the same timestamp and mileage as a record that its module sends now, or as one given before it.
 - The log that the report lists for a module is just what it sends now.
 - One with a negative mileage, or a timestamp outside the window, is refused with `ImplausibleSavedRecord` before any module is asked. So have the window reach back to your oldest.
-- **A module that doesn't answer is never accused.** Its saved records count only in the jump and the erratic modules. They give no finding and change no figure, so a vehicle can be `Clean` though they contradict other records. Look at `unanswered`, and ask again.
+- **A module that doesn't answer is never accused.** Its saved records give no finding and change no figure, though they count in the jump and the erratic modules. If they contradict each other or any other record, the vehicle isn't `Clean`, so unplugging a module doesn't clear it. The report doesn't cite that pair, so look at `unanswered`, and ask again.
 
 ## What was wound back
 One rollback can give thousands of findings, so every report sums them up, whatever its verdict:
@@ -100,7 +100,7 @@ fn main() -> Result<(), Box<dyn std::error::Error>> {
 }
 ```
 
-- `Clean` speaks only for the modules that answered. One that timed out or was unreachable doesn't prevent it, so look at `unanswered` too.
+- `Clean` speaks only for the logs that came and the records that you saved. A module that timed out or was unreachable doesn't prevent it, so look at `unanswered` too.
 - Return `Malformed` for a reply that you can't decode, and `Unreachable` for a module that you can't reach. An `Err` ends the whole inspection with no report.
 - Don't block in `read_log`. A deadline works by dropping its future, so blocking holds up every module and every deadline. An answer that's waiting afterward is used, even if it came late, but a read that had more to do may time out.
 - Dropping the inspection's future cancels it, and drops the reads that are under way.
@@ -120,9 +120,9 @@ The rules below are proved for every report that `inspect` returns, whatever the
 - Each log that came in time and passed the check on every reply (below) is in the report, exactly as your `Bus` returned it for that module. No other log is.
 - Each other module has the right reason: malformed or unreachable if that was its answer in time, and otherwise timed out.
 
-**The verdict and the findings.** Only the modules that answered are searched for contradictions. So a vehicle can be clean though a silent module's saved records contradict the others, or each other.
+**The verdict and the findings**
 - The verdict is the one that the table above gives. It's a rollback exactly when two records of modules that answered contradict, even if there's also a malformed reply or a jump.
-- It's never clean if a reply that came in time was malformed, or if two records of modules that answered are further apart, either way, than the tolerance and a drive at 360 km/h can explain.
+- It's never clean if a reply that came in time was malformed. Nor is it if any two records contradict, or are further apart, either way, than the tolerance and a drive at 360 km/h can explain, whether or not their modules answered.
 - Saved records never clear a vehicle. It's clean only if the logs alone are, and it's a rollback whenever they alone contradict.
 - No finding names a module that didn't answer.
 - Each finding cites two records of modules that answered, and the later one is lower by more than the tolerance.

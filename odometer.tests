@@ -358,7 +358,7 @@ fn sending_everything(fake: FakeModule) -> FakeModule {
   FakeModule { name: fake.name, delay: 0ms, answer: :records(records) }
 }
 
-test "a saved record counts as one that's sent, but a silent module's only in jumps" (
+test "a saved record counts as one that's sent, but a silent module's in no finding" (
   plans: Plans,
 ) {
   sim.set_max_delay(0ms)

@@ -3,7 +3,7 @@
 // `known` has a log for each module that was asked, with what it sends now and its saved records.
 
 import ./jump { Jump }
-import ./rollback { Finding, ModuleLog, Record, Tolerance }
+import ./rollback { Finding, ModuleLog, Record, Tolerance, are_consistent }
 import ./setback { Setback }
 
 // Why a module gave no usable log. None of these is evidence of a rollback, but a malformed reply
@@ -23,17 +23,17 @@ pub fn Reply.sent(self) -> [Record] {
 pub data Unanswered { module: Text, reason: Reason }
 
 pub type Verdict =
-  // At least two modules send records now, no reply was malformed, and there's no finding and no
-  // jump.
+  // At least two modules send records now, no reply was malformed, and no two records contradict or
+  // make a jump.
   | clean
   // There's at least one finding.
   | rollback
-  // There's no finding, but fewer than two modules send records now, a reply was malformed, or
-  // there's a jump.
+  // There's no finding, but fewer than two modules send records now, a reply was malformed, there's
+  // a jump, or a silent module's saved record contradicts another record.
   | inconclusive
 
 // Saved records count like any others, but those of a module that didn't answer count only in
-// `erratic` and `jump`.
+// `erratic` and `jump`, and against a clean verdict.
 pub data Report {
   verdict: Verdict,
   // The modules with a jump between two of their own records, in the order they were listed. The
@@ -78,16 +78,6 @@ spec fn Report.has_two_sources(self) -> Bool {
 // The logs of the modules that answered.
 pub spec fn Report.accepted(self, known: [ModuleLog]) -> [ModuleLog] {
   known.filter(log => @answered.any(sent => sent.module == log.module))
-}
-
-pub spec fn are_consistent(logs: [ModuleLog], tolerance: Int) -> Bool {
-  every a in logs {
-    every b in logs {
-      every earlier in a.records {
-        every later in b.records { not rollback.contradicts(earlier, later, tolerance) }
-      }
-    }
-  }
 }
 
 spec fn Report.leaves_no_doubt(self, known: [ModuleLog], tolerance: Int) -> Bool {
@@ -218,13 +208,23 @@ pub fn judge(replies: [Reply], take known: List<ModuleLog>, tolerance: Tolerance
     }
   }
 
+  // The findings leave out a silent module's saved records, so those need a search of their own.
+  has_silent_records = known.any(log => {
+    not log.records.is_empty() and not answered.any(sent => sent.module == log.module)
+  })
+
+  is_disputed = has_silent_records and rollback.has_contradiction(known, tolerance)
+
   // A module that didn't answer is never accused and changes no figure, whatever it has saved.
   accepted = known.into_filtered(log => answered.any(sent => sent.module == log.module))
   findings = rollback.find_rollbacks(accepted, tolerance)
   has_malformed = unanswered.any(silent => silent.reason == :malformed)
   verdict: Verdict = if not findings.is_empty() {
     :rollback
-  } else if has_second_source(answered) and not has_malformed and worst_jump is none {
+  } else if has_second_source(answered)
+      and not has_malformed
+      and not is_disputed
+      and worst_jump is none {
     :clean
   } else {
     :inconclusive

@@ -26,6 +26,16 @@ pub spec fn contradicts(earlier: Record, later: Record, tolerance: Int) -> Bool 
   earlier.timestamp < later.timestamp and earlier.mileage - later.mileage > tolerance
 }
 
+pub spec fn are_consistent(logs: [ModuleLog], tolerance: Int) -> Bool {
+  every a in logs {
+    every b in logs {
+      every earlier in a.records {
+        every later in b.records { not contradicts(earlier, later, tolerance) }
+      }
+    }
+  }
+}
+
 pub spec fn is_from(logs: [ModuleLog], reading: Reading) -> Bool {
   any log in logs {
     log.module == reading.module and log.records.has(reading.record)
@@ -110,6 +120,15 @@ pub fn find_rollbacks(logs: [ModuleLog], tolerance: Tolerance) -> List<Finding> 
   claim are_complete(result, logs, tolerance)
 
   logs.flat_map(witness => contradicted_by(witness, logs, tolerance))
+}
+
+// Says whether any two records contradict, without the cost of listing the findings.
+pub fn has_contradiction(logs: [ModuleLog], tolerance: Tolerance) -> Bool {
+  claim result == not are_consistent(logs, tolerance)
+
+  records = logs.flat_map(log => log.records)
+  peaks = find_peaks(records)
+  records.any(record => contradicting_peak(peaks, record, tolerance) is not none)
 }
 
 // Returns the findings whose earlier record is in `witness`.

@@ -81,7 +81,7 @@ proof fn follows_the_evidence(
     }
   } by {
     accepted_is_evidence(found, modules, replies, known)
-    prove not report.are_consistent(found.accepted(known), tolerance) by {
+    prove not rollback.are_consistent(found.accepted(known), tolerance) by {
       if found.findings.first() is some(first) {
         prove rollback.is_from(found.accepted(known), first.earlier)
       }
@@ -139,7 +139,7 @@ proof fn drop_is_in_evidence(
 ) {
   require replies.size == modules.size,
     are_evidence(logs, modules, replies),
-    not report.are_consistent(logs, tolerance)
+    not rollback.are_consistent(logs, tolerance)
   claim any i, a in modules {
     any j, b in modules {
       has_drop(evidence_of(a, replies[i].outcome), evidence_of(b, replies[j].outcome), tolerance)
