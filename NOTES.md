@@ -1,7 +1,7 @@
 # Notes
 
 ## Open questions
-None.
+- **How long may a busy thread put off giving up on a silent module?** An answer that's waiting is to be used whenever the thread was taken, and giving up may take only 2 ms more. Those clash if the thread is taken again and again after a deadline, and the library can't tell a `Bus` that blocks from the caller's other work. So the answer comes first: the last wait of 1 ms is repeated whenever it took over 2 ms, but made at most eight times, so that the call ends. An executor that polls every 10 ms therefore gives up about 80 ms after the deadline.
 
 ## Rules that must always hold
 A module's *records* are those that it sends now, and those that the caller saved from earlier inspections.
@@ -11,7 +11,7 @@ A module's *records* are those that it sends now, and those that the caller save
 3. **Clean means checked.** The verdict is clean exactly when at least two different modules send records now, no module is listed as malformed, and no two records contradict or make a jump, whether or not their modules answered.
 4. **No rollback is missed.** If two records of modules that answered contradict, the verdict is rollback and the later record is cited, however few modules answered.
 5. **Every module is accounted for.** Each one that was asked is listed once, as having answered or not.
-6. **One bad module doesn't spoil the inspection.** The modules are asked at once. One that hangs costs only its own answer and its own deadline. One that sends nonsense also costs the clean verdict, but never another module's answer or a finding. The limit is that an inspection runs on the caller's thread, which a `Bus` that blocks, a huge log or the caller's other work can hold past a deadline. An answer that's waiting when the thread comes free is used, even if it came late, and a read that needed the thread meanwhile may time out.
+6. **One bad module doesn't spoil the inspection.** The modules are asked at once. One that hangs costs only its own answer and its own deadline. One that sends nonsense also costs the clean verdict, but never another module's answer or a finding. The limit is that an inspection runs on the caller's thread, which a `Bus` that blocks, a huge log or the caller's other work can hold past a deadline. An answer that's waiting when the thread comes free is used, whenever the thread was taken and even if the answer came late, within the bounds in the open question. A read that needed the thread meanwhile may time out.
 7. **The worst jump is shown.** The report gives a jump exactly when there is one, whatever the verdict. It's the worst, and cites two records that the named modules sent, now or earlier.
 8. **Doubt is no accusation.** Neither a malformed reply nor a jump ever causes or hides a finding. The findings are those of the logs that were accepted and of those modules' saved records, and with none the verdict isn't rollback.
 9. **No figure is overstated.** If the steady modules count exactly, on exact clocks, and are only ever wound back, then each is short by at least its loss, and the vehicle has gone at least the least mileage. It's taken that no module is wound back between two of its records in one second.

@@ -103,6 +103,7 @@ fn main() -> Result<(), Box<dyn std::error::Error>> {
 - `Clean` speaks only for the logs that came and the records that you saved. A module that timed out or was unreachable doesn't prevent it, so look at `unanswered` too.
 - Return `Malformed` for a reply that you can't decode, and `Unreachable` for a module that you can't reach. An `Err` ends the whole inspection with no report.
 - Don't block in `read_log`. A deadline works by dropping its future, so blocking holds up every module and every deadline. An answer that's waiting afterward is used, even if it came late, but a read that had more to do may time out.
+- Giving up on a silent module takes up to 2 ms longer than its deadline, besides the timer's own rounding to a millisecond, and an answer that comes meanwhile is used. That *last wait* is repeated if it took more than 2 ms because the thread was held, whether by a `Bus`, your other work or hundreds of modules timing out together. It's made at most eight times, so an answer that's both late and behind more holds than that is lost.
 - Dropping the inspection's future cancels it, and drops the reads that are under way.
 - A module that's listed twice, a deadline that isn't positive, a window that ends before it begins and a negative tolerance are refused. Any of those comes before an implausible saved record.
 
@@ -146,7 +147,7 @@ It's also proved of every call that passes the check on its arguments (below) th
 - Its only other failure is `Canceled`, and that comes only when Stet's runtime says that the call was canceled. An `Err` or a panic from your `Bus` ends the call from outside, where no proof reaches.
 - The library's own code never panics. It can still run out of memory, since a log may be of any size.
 
-**Where the proofs stop.** They say nothing about how long anything takes. It's only tested that the call ends, that each module gets its whole deadline and no more, that a timeout or a cancel is passed on as Stet's runtime reports it, and that an answer isn't lost because the thread was busy when it came. That last has a known bug, which REVIEWS.md describes: if a huge log or a `Bus` that blocks takes the thread in the last millisecond before a module's deadline, that module can be listed as timed out though it answered, and the vehicle can then come out clean.
+**Where the proofs stop.** They say nothing about how long anything takes. It's only tested that the call ends, that each module gets its whole deadline and then only the last wait, that a timeout or a cancel is passed on as Stet's runtime reports it, and that an answer isn't lost because the thread was busy when it came.
 
 The proofs assume that Stet's standard library and its Rust binding are right, that the search for setbacks ends, and that your `Bus` doesn't call `inspect` itself.
 

@@ -364,11 +364,24 @@ fn read_by_deadline(module: Module, plausible: Window) -> Heard {
   )
 }
 
-// Ends at the deadline. If a huge log or a Bus that blocks holds the thread until then, an answer
-// that came meanwhile is still with the host, which only hands it over once every task is waiting.
-// So the last millisecond is a wait of its own, which can't begin until the thread is free.
+// A thread that's never free would otherwise keep a silent module's wait going forever.
+const max_last_waits = 8
+
+// Ends once the deadline has passed, and the host has handed over the answers that are waiting. It
+// only does that when every task waits, and a timer that runs out while the thread is held comes
+// first. So this ends with a short wait, which it repeats if the thread was held meanwhile.
 fn wait_out(deadline: Deadline) {
-  last_wait = min(deadline, 1ms)
-  _ = tasks.sleep(deadline - last_wait)
-  _ = tasks.sleep(last_wait)
+  if tasks.sleep(deadline) is not :woke { return }
+
+  for _ in 0..max_last_waits {
+    // The tasks that are ready go first, since checking a log or dropping a read could use up the
+    // wait without making it late.
+    _ = tasks.sleep(0s)
+
+    start = Clock.monotonic()
+    _ = tasks.sleep(1ms)
+
+    // On a free thread, a sleep takes at most a millisecond more than it asks for.
+    if Clock.monotonic() - start <= 2ms { return }
+  }
 }

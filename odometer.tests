@@ -4,6 +4,9 @@ import ./report { Unanswered }
 
 const window = Window { earliest: 1000, latest: 2000 }
 
+// How long after its deadline a silent module is given up, if the thread is free.
+const last_wait = 1ms
+
 // A module of a fake vehicle, which answers after `delay`. If it's interrupted, it answers all the
 // same, so the library is what has to throw a late log away.
 data FakeModule {
@@ -96,7 +99,7 @@ test "each module has its own deadline, and a late log is no evidence" {
     Unanswered { module: "cluster", reason: :timed_out },
     Unanswered { module: "body", reason: :timed_out },
   ]
-  expect Clock.monotonic() - start == 2s
+  expect Clock.monotonic() - start == 2s + last_wait
 }
 
 test "a deadline of a millisecond or less still ends the wait" {
@@ -106,7 +109,7 @@ test "a deadline of a millisecond or less still ends the wait" {
   expect found.unanswered == [Unanswered { module: "body", reason: :timed_out }]
 
   // The simulator rounds a sleep up to a whole millisecond.
-  expect Clock.monotonic() - start == 1ms
+  expect Clock.monotonic() - start == 1ms + last_wait
 }
 
 test "a module that gives no log is listed with the reason" {
@@ -269,8 +272,9 @@ fn planned_records(entries: [(Small, Small)]) -> List<Record> {
   entries.map(((time, tenths)) => Record { timestamp: window.earliest + time, mileage: tenths * 5 })
 }
 
-// A delay is an even number of ticks and a deadline is an odd one, since either may win a tie. The
-// names fall, so that the order they're listed in isn't their sorted order.
+// A delay is an even number of ticks, a deadline is an odd one and a tick is longer than the last
+// wait, since either may win a tie. The names fall, so that the order they're listed in isn't their
+// sorted order.
 fn planned_fake(at: Int, plan: Plan, tick: Duration) -> FakeModule {
   answer: Bus.read_log = match plan.conduct {
     :sends(entries) => :records(planned_records(entries))
@@ -287,7 +291,7 @@ fn planned_fake(at: Int, plan: Plan, tick: Duration) -> FakeModule {
   }
 }
 
-fn planned_fakes(plans: Plans, tick: Duration = 1ms) -> List<FakeModule> {
+fn planned_fakes(plans: Plans, tick: Duration = 2ms) -> List<FakeModule> {
   List.filled_by(plans.size, at => planned_fake(at, plans[at], tick))
 }
 
@@ -305,7 +309,7 @@ fn contradict(records: [Record]) -> Bool {
 
 test "the report and the time it takes are those of a plain model" (plans: Plans) {
   sim.set_max_delay(0ms)
-  tick = each(1ms, 1h)
+  tick = each(2ms, 1h)
   all_fakes = planned_fakes(plans, tick)
   fakes = each(without_saved(all_fakes), all_fakes)
 
@@ -313,7 +317,7 @@ test "the report and the time it takes are those of a plain model" (plans: Plans
   var evidence = List<Record>()
   for fake in fakes {
     module = fake.name
-    longest = max(longest, min(fake.delay, fake.deadline))
+    longest = max(longest, min(fake.delay, fake.deadline + last_wait))
     if fake.delay > fake.deadline {
       unanswered.push(Unanswered { module, reason: :timed_out })
     } else if fake.answer is :records(records) {

@@ -170,6 +170,20 @@ fn a_read_is_dropped_at_its_own_deadline_while_the_others_go_on() {
 }
 
 #[test]
+fn a_silent_module_is_given_up_though_the_thread_is_never_free() {
+    let bus = WatchedBus::default();
+    let mut inspection = Box::pin(bus.inspect(&[("hangs", 1)]));
+    let mut polls = 0;
+    let report = stet::block_on(poll_fn(|context| {
+        polls += 1;
+        assert!(polls <= 20, "it's still waiting");
+        thread::sleep(Duration::from_millis(5));
+        inspection.as_mut().poll(context)
+    }));
+    assert_eq!(reasons(&report.unwrap()), [("hangs", Reason::TimedOut)]);
+}
+
+#[test]
 fn a_log_from_a_bus_that_blocked_past_the_deadline_is_used() {
     for blocker in ["blocks", "waits and blocks"] {
         let bus = WatchedBus::default();
