@@ -31,10 +31,10 @@ fn fake(name: Str, delay: Duration, timestamp: Int, mileage: Int) -> FakeModule 
   FakeModule { name, delay, answer: :records([Record { timestamp, mileage }]) }
 }
 
-fn inspect_fakes(fakes: [FakeModule]) -> Report {
+fn inspect_fakes(fakes: [FakeModule], tolerance: Tolerance = default_tolerance) -> Report {
   modules =
     fakes.map(fake => Module { name: fake.name, deadline: fake.deadline, saved: fake.saved })
-  with Bus = FakeVehicle { modules: fakes } { inspect(modules, window, default_tolerance) }
+  with Bus = FakeVehicle { modules: fakes } { inspect(modules, window, tolerance) }
 }
 
 fn names_that_answered(found: Report) -> List<Text> { found.answered.map(log => log.module) }
@@ -403,4 +403,15 @@ test "no vehicle is clean if any two of its records contradict" (entries: List<(
   found = inspect_with_silent_cluster(cluster)
   expect found.findings.is_empty() and found.setbacks.is_empty() and found.least_mileage == 700
   if contradict(records) { expect found.verdict == :inconclusive }
+}
+
+// For a module that keeps whole miles, as NOTES.md advises.
+const advised_tolerance = 17
+
+test "the advised tolerance clears an honest vehicle whose cluster keeps whole miles" {
+  // It stands at 24233.5 km, which the engine rounds up, and the cluster rounds down to 15057
+  // miles.
+  fakes = [fake("engine", 10ms, 1500, 242_340), fake("cluster", 10ms, 1501, 242_318)]
+  expect inspect_fakes(fakes, advised_tolerance).verdict == :clean
+  expect inspect_fakes(fakes, each(17, 21)).verdict == :rollback
 }
