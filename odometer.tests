@@ -405,13 +405,39 @@ test "no vehicle is clean if any two of its records contradict" (entries: List<(
   if contradict(records) { expect found.verdict == :inconclusive }
 }
 
-// For a module that keeps whole miles, as NOTES.md advises.
-const advised_tolerance = 17
+// The ways in which a module may round its mileage.
+type Rounding = tenths_down | kilometers_down | nearest_kilometer | miles_down
+
+// What a module sends for a distance. One in miles is converted to tenths, rounding down.
+fn Rounding.reading(self, meters: Int) -> Int {
+  match self {
+    :tenths_down => meters / 100
+    :kilometers_down => meters / 1000 * 10
+    :nearest_kilometer => (meters + 500) / 1000 * 10
+    :miles_down => meters * 1000 / 1_609_344 * 1_609_344 / 100_000
+  }
+}
+
+// The tolerance that NOTES.md advises.
+fn advised_tolerance(a: Rounding, b: Rounding) -> Tolerance {
+  if a is :miles_down or b is :miles_down { 17 } else { default_tolerance }
+}
 
 test "the advised tolerance clears an honest vehicle whose cluster keeps whole miles" {
   // It stands at 24233.5 km, which the engine rounds up, and the cluster rounds down to 15057
   // miles.
   fakes = [fake("engine", 10ms, 1500, 242_340), fake("cluster", 10ms, 1501, 242_318)]
-  expect inspect_fakes(fakes, advised_tolerance).verdict == :clean
+  expect inspect_fakes(fakes, advised_tolerance(:nearest_kilometer, :miles_down)).verdict == :clean
   expect inspect_fakes(fakes, each(17, 21)).verdict == :rollback
+}
+
+type Meters = Int where 0 <= it <= 1_000_000_000
+
+test "the advised tolerance clears an honest vehicle, however its modules round" (meters: Meters) {
+  (engine, cluster) = (each(Rounding.all), each(Rounding.all))
+  fakes = [
+    fake("engine", 10ms, 1500, engine.reading(meters)),
+    fake("cluster", 10ms, each(1500, 1501), cluster.reading(meters)),
+  ]
+  expect inspect_fakes(fakes, advised_tolerance(engine, cluster)).verdict == :clean
 }
