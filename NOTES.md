@@ -39,7 +39,6 @@ A module's *records* are those that it sends now, and those that the caller save
 - Records with the same timestamp never contradict, but they can make a jump.
 - An empty log is an answer, but no source: it doesn't count toward the two modules that a clean verdict needs, even if the module has saved records.
 - A record that reads too low gets one finding for each module that contradicts it, beside that module's highest earlier record. A list of every pair could have millions.
-- The default tolerance is 1.0 km. That covers a module that keeps whole kilometers. One that keeps whole miles needs 1.7 km.
 - Two records from the same module can contradict, and get the same tolerance.
 - A log may come in any order. Only its timestamps say which record is later.
 - A deadline only interrupts a wait. If the caller's `Bus` blocks past it and then returns a log, that log is used.

@@ -13,7 +13,18 @@ Only records of modules that answered give findings, saved ones included. A reco
 
 A *jump* is a rise that no vehicle could drive: one record has the same or a later timestamp than another, and is higher by more than the tolerance plus a tenth of a kilometer for each second between them (360 km/h). It isn't a finding. The report gives the one that passes that limit by the most, whatever the verdict. Ties go to the earliest lower record, then the earliest higher record, then the first-listed module for the lower, and then for the higher.
 
-**Clocks are taken as exact.** So a module whose clock is off can give an honest vehicle a finding or a jump. To allow for that, widen the tolerance, which is 1.0 km by default: add the distance that the vehicle could cover in the time that its clocks may differ. For two minutes at up to 180 km/h that's 6.0 km, so pass 70. The same goes for modules that give only dates, where that time is a day. A rollback that's within the wider tolerance is then missed.
+**The tolerance has to cover rounding.** To work it out, add the most that any one module can read too high to the most that any can read too low:
+
+| A module that keeps | Can read high by | Can read low by |
+|-|-|-|
+| Tenths of a kilometer, rounded down | 0 | 0.1 km |
+| Whole kilometers, rounded down | 0 | 1.0 km |
+| The nearest kilometer | 0.5 km | 0.5 km |
+| Whole miles, rounded down, and again when converted to tenths | 0 | 1.7 km |
+
+So a cluster that keeps whole miles and an engine that rounds to the nearest kilometer can differ by 0.5 + 1.7 = **2.2 km**, and you pass 22. The default is 1.0 km. That's enough for any mix of the first three rows, since two readings in whole kilometers differ by a whole number of them, but not for whole miles.
+
+**Clocks are taken as exact.** So a module whose clock is off can give an honest vehicle a finding or a jump. To allow for that, widen the tolerance further: add the distance that the vehicle could cover in the time that its clocks may differ. For two minutes at up to 180 km/h that's 6.0 km, so pass 70 in place of the default. The same goes for modules that give only dates, where that time is a day. A rollback that's within the wider tolerance is then missed.
 
 ## Saved records
 A vehicle whose modules were all wound back and wiped agrees with itself. To catch it, put the records that a module sent at earlier inspections in its `saved`, in any order. Each is compared with all the others, saved or new, and is shown like any other record of its module.
@@ -66,7 +77,7 @@ If there's a jump, it comes after any suspect lines, with the lower record first
 
 In the file, a line `saved TIMESTAMP MILEAGE` among a module's lines gives it a saved record.
 
-It exits with 0 for clean, 1 for rollback, 2 for inconclusive and 3 for an error.
+It always uses the default tolerance. It exits with 0 for clean, 1 for rollback, 2 for inconclusive and 3 for an error.
 
 ## Call it from Rust
 Add `stet_odometer = { path = "dist/rust" }` to your dependencies, and implement `Bus` over your adapter. `inspect` is async, and runs on any executor.
@@ -160,5 +171,6 @@ The proofs assume that Stet's standard library and its Rust binding are right, t
 - That a record that reads too low is listed no more than once for each module that contradicts it.
 - Where each setback begins and so which low records it holds, the times that it gives, the ties for its evidence, and the order of setbacks. Also that a loss and the least mileage include all that the rules above add to them. Generated logs are compared with a plain model for these.
 - That the whole report, down to the order of its findings, is the same with saved records that are all sent again as with none.
+- That the tolerance advised for rounding leaves an honest vehicle clean.
 - That the erratic modules are in the order you listed them.
 - From Rust, by test/hosts.sh: that a bad deadline, window or tolerance is refused before a saved record is, a `Bus` that blocks, floods the library or returns an `Err`, a read that's dropped at its deadline, an inspection that's dropped part way, inspections on several threads, and the command in hosts/rust.

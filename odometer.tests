@@ -405,8 +405,13 @@ test "no vehicle is clean if any two of its records contradict" (entries: List<(
   if contradict(records) { expect found.verdict == :inconclusive }
 }
 
-// The ways in which a module may round its mileage.
-type Rounding = tenths_down | kilometers_down | nearest_kilometer | miles_down
+// README.md's table of how high and how low a module can read, in tenths of a kilometer.
+table Rounding      | high: Tolerance | low: Tolerance {
+  tenths_down       | 0               | 1
+  kilometers_down   | 0               | 10
+  nearest_kilometer | 5               | 5
+  miles_down        | 0               | 17
+}
 
 // What a module sends for a distance. One in miles is converted to tenths, rounding down.
 fn Rounding.reading(self, meters: Int) -> Int {
@@ -418,16 +423,17 @@ fn Rounding.reading(self, meters: Int) -> Int {
   }
 }
 
-// The tolerance that NOTES.md advises.
+// The tolerance that README.md advises.
 fn advised_tolerance(a: Rounding, b: Rounding) -> Tolerance {
-  if a is :miles_down or b is :miles_down { 17 } else { default_tolerance }
+  max(a.high, b.high) + max(a.low, b.low)
 }
 
 test "the advised tolerance clears an honest vehicle whose cluster keeps whole miles" {
   // It stands at 24233.5 km, which the engine rounds up, and the cluster rounds down to 15057
   // miles.
   fakes = [fake("engine", 10ms, 1500, 242_340), fake("cluster", 10ms, 1501, 242_318)]
-  expect inspect_fakes(fakes, advised_tolerance(:nearest_kilometer, :miles_down)).verdict == :clean
+  expect advised_tolerance(:nearest_kilometer, :miles_down) == 22
+  expect inspect_fakes(fakes, 22).verdict == :clean
   expect inspect_fakes(fakes, each(17, 21)).verdict == :rollback
 }
 
@@ -440,4 +446,7 @@ test "the advised tolerance clears an honest vehicle, however its modules round"
     fake("cluster", 10ms, each(1500, 1501), cluster.reading(meters)),
   ]
   expect inspect_fakes(fakes, advised_tolerance(engine, cluster)).verdict == :clean
+  if engine != :miles_down and cluster != :miles_down {
+    expect inspect_fakes(fakes).verdict == :clean
+  }
 }
