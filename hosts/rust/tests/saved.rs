@@ -94,6 +94,17 @@ fn saved_records_show_that_every_module_was_wound_back_and_wiped() {
 }
 
 #[test]
+fn a_second_hand_module_does_not_multiply_the_figures() {
+    let report = ask(
+        [&[(15, 500_000), (45, 510_000), (75, 520_000)], &[(75, 1_025_000)]],
+        [&[(0, 1_000_000), (30, 1_010_000), (60, 1_020_000)], &[]],
+    );
+    let losses: Vec<_> = report.setbacks.iter().map(|setback| setback.loss).collect();
+    assert_eq!((report.verdict, losses), (Verdict::Rollback, vec![500_000; 3]));
+    assert_eq!(report.least_mileage, Some(1_025_000));
+}
+
+#[test]
 fn a_saved_record_has_the_same_limits_as_any_other() {
     let with_cluster = |saved| ask([&[(1, 100_000)]; 2], [&[(0, saved)], &[]]);
 

@@ -81,6 +81,32 @@ fn a_second_fall_adds_to_the_loss_unless_the_evidence_shows_more() {
 }
 
 #[test]
+fn one_stray_reading_does_not_double_the_least_mileage() {
+    let stray = [(0, 1_000_000), (30, 0), (60, 1_020_000)];
+    let steady = [(0, 1_000_000), (60, 1_020_000)];
+    for (log, setback) in [
+        (&stray[..], fell([0, 30], 1, 1_000_000, cluster(stray[0]), cluster(stray[1]))),
+        (&stray[1..], behind(30, 1, 1_000_000, engine(steady[0]), cluster(stray[1]))),
+    ] {
+        let report = ask(log, &steady);
+        assert_eq!(report.verdict, Verdict::Rollback);
+        check(&report, &[], &[setback], Some(1_020_000));
+    }
+}
+
+#[test]
+fn a_setback_is_won_back_by_one_rise_of_its_whole_size() {
+    let figures = |rest: &[Entry]| {
+        let log = [&[(0, 100_000), (10, 70_000), (20, 71_000)], rest].concat();
+        let report = Vehicle(vec![log.into_iter().map(record).collect()]).inspect();
+        (report.setbacks.iter().map(|setback| setback.loss).collect(), report.least_mileage)
+    };
+    assert_eq!(figures(&[(30, 100_999)]), (vec![30_000], Some(130_999)));
+    assert_eq!(figures(&[(30, 101_000)]), (vec![30_000], Some(101_000)));
+    assert_eq!(figures(&[(30, 0), (40, 72_000)]), (vec![30_000, 101_000], Some(102_000)));
+}
+
+#[test]
 fn ties_go_to_the_first_listed_module() {
     let report = ask(&[(4, 120_000), (2, 70_000), (0, 100_000)], &[(0, 100_000), (2, 70_000)]);
     let setbacks = [cluster((2, 70_000)), engine((2, 70_000))]
