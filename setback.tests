@@ -90,61 +90,70 @@ test "the least mileage stops at the largest number" {
   expect least_in([[(0, top - 2), (1, 0), (2, last)]]) == least
 }
 
+data PlainSetback { setback: Setback, is_won_back: Bool }
+
 // The setbacks as the rules word them, worked out from the findings.
-fn plain_setbacks(logs: [ModuleLog], tolerance: Tolerance) -> List<Setback> {
+fn plain_setbacks(logs: [ModuleLog], tolerance: Tolerance) -> List<PlainSetback> {
   findings = rollback.find_rollbacks(logs, tolerance)
 
-  var all = List<Setback>()
+  var all = List<PlainSetback>()
   for log in logs {
     records = log.records.sorted_by(record => (record.timestamp, record.mileage))
     own = findings.filter(finding => finding.later.module == log.module)
+    is_low = records.map(record => own.any(finding => finding.later.record == record))
 
-    // Each run has the record that it fell from, if any, and its low records.
+    // Each run has the record that it fell from, if any, and the records until the next begins.
     var runs = List<(Record?, List<Record>)>()
     for at, record in records {
-      if not own.any(finding => finding.later.record == record) { continue }
-      is_fall = at > 0 and record.mileage < records[at - 1].mileage - tolerance
-      if is_fall {
+      if is_low[at] and at > 0 and record.mileage < records[at - 1].mileage - tolerance {
         runs.push((records[at - 1], []))
-      } else if runs.is_empty() {
+      } else if is_low[at] and runs.is_empty() {
         runs.push((none, []))
       }
 
-      runs[runs.size - 1].1.push(record)
+      if edit runs.last() is some(run) { run.1.push(record) }
     }
 
-    var loss = 0
-    for (fell_from, low) in runs {
+    for (fell_from, run) in runs {
+      low = run.filter(record => own.any(finding => finding.later.record == record))
       evidence = own.filter(finding => low.has(finding.later.record)).min_by(finding => {
         (-plain_drop(finding), finding.later.record.timestamp, finding.earlier.module[..])
       }) else panic("a low record has a finding")
 
-      fall = fell_from.map(before => before.mileage - low[0].mileage) else 0
-      loss = max(plain_drop(evidence), loss + fall)
-      all.push(Setback {
+      fall = fell_from.map(before => before.mileage - low[0].mileage)
+      loss = max(plain_drop(evidence), plain_last_loss(log.module, all) + (fall else 0))
+      size = fall else loss
+      rises = List.filled_by(run.size - 1, at => run[at + 1].mileage - run[at].mileage)
+      setback = Setback {
         module: log.module,
         low_records: low.size,
         fell_after: fell_from?.timestamp,
         behind_by: low[0].timestamp,
         evidence,
         loss,
-      })
+      }
+
+      all.push(PlainSetback { setback, is_won_back: rises.any(rise => rise >= size) })
     }
   }
 
-  all.sorted_by(setback => (setback.behind_by, setback.module[..]))
+  all.sorted_by(plain => (plain.setback.behind_by, plain.setback.module[..]))
+}
+
+fn plain_last_loss(module: Str, all: [PlainSetback]) -> Int {
+  all.last_where(plain => plain.setback.module == module and not plain.is_won_back)?.setback.loss
+    else 0
 }
 
 fn plain_drop(finding: Finding) -> Int {
   finding.earlier.record.mileage - finding.later.record.mileage
 }
 
-fn plain_least_mileage(logs: [ModuleLog], setbacks: [Setback]) -> Int? {
+fn plain_least_mileage(logs: [ModuleLog], all: [PlainSetback]) -> Int? {
   var figures = logs.flat_map(log => log.records.map(record => record.mileage))
   for log in logs {
-    setback = setbacks.filter(setback => setback.module == log.module).last() else continue
     entries = log.records.map(record => (record.timestamp, record.mileage)).sorted()
-    figures.push(entries[entries.size - 1].1 + setback.loss)
+    if entries.last() is some((_, last)) { figures.push(last + plain_last_loss(log.module, all)) }
   }
 
   figures.max()
@@ -159,7 +168,27 @@ test "the setbacks and the least mileage are those of a plain model" (
   logs = logs_of(entries.map(log => log.map(((at, tenths)) => (Int(at), Int(tenths)))))
   for tolerance in 0..=3 {
     setbacks = find_setbacks(logs, tolerance)
-    expect setbacks == plain_setbacks(logs, tolerance)
-    expect least_mileage(logs, setbacks) == plain_least_mileage(logs, setbacks)
+    plain = plain_setbacks(logs, tolerance)
+    expect setbacks == plain.map(it => it.setback)
+    expect least_mileage(logs, setbacks) == plain_least_mileage(logs, plain)
   }
+}
+
+// Each day an honest vehicle drives some way, and the cluster may have a stray low reading before
+// its true one, as from a glitch or from a second-hand module's own history.
+data Day { driven: Small, stray: Small? }
+
+test "stray low readings never make a vehicle seem to have gone further than it has" (
+  days: List<Day>,
+) {
+  var cluster = Entries(), engine: Entries = [(0, 35)], mileage = 35
+  for at, day in days {
+    if day.stray is some(stray) { cluster.push((2 * at + 1, 5 * stray)) }
+    mileage += 5 * day.driven
+    cluster.push((2 * at + 2, mileage))
+    engine.push((2 * at + 2, mileage))
+  }
+
+  expect least_in([cluster, engine]) == mileage
+  expect find_setbacks(logs_of([cluster, engine]), 10).all(setback => setback.loss <= mileage)
 }
