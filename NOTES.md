@@ -19,6 +19,7 @@ A module's *records* are those that it sends now, and those that the caller save
 11. **Only steady modules count.** A module that's erratic or didn't answer is never named in a setback, and never changes a figure.
 12. **Old news changes nothing.** With no saved records, or only ones that their modules send again, the report is that of the logs alone.
 13. **Saved records never clear a vehicle.** They never make it clean if it isn't without them, and never undo a rollback.
+14. **What's won back isn't carried.** A setback that's won back never adds to a later loss or the least mileage.
 
 ## Other rules
 - A saved record is ignored if it has the same timestamp and mileage as one that its module sends now, or as one given before it for that module. Repeats in what a module sends still count.
@@ -31,8 +32,9 @@ A module's *records* are those that it sends now, and those that the caller save
 - A module's records are taken in order of time, lowest first within one second. One is *low* if it's the later record of a finding, and also a *fall* if it's below the record just before it by more than the tolerance.
 - A *setback* begins at a module's first low record and at each later fall, and holds its low records, counting repeats, until the next begins. Setbacks come in order of their first low record's timestamp, and ties go to the first-listed module.
 - A setback's *evidence* is the finding with the largest drop among its low records. Ties go to the earliest low record, then the first-listed module for the earlier record.
-- A setback's *loss* is its evidence's drop or, if more, the loss of the module's previous setback plus the size of its own fall.
-- The *least mileage* is the highest record or, if more, the most that a module's last record and its last setback's loss add up to. With no record there's none.
+- A setback's *loss* is its evidence's drop or, if more, its own fall plus the loss of the module's latest earlier setback that isn't won back, if any.
+- A setback's *size* is its fall or, if it begins with none, its loss. It's *won back* if, from its first low record until its module's next setback begins, the module rises from one record to the next by at least that size. It's still listed, with its own loss.
+- The *least mileage* is the highest record or, if more, the most that a module's last record and the loss of its latest setback that isn't won back add up to. With no record there's none.
 - A loss or a least mileage above 9223372036854775807 is given as that number.
 - One implausible record makes a reply malformed, and its whole log is left out. So none of its records is in a finding or a jump, and none makes a saved record a repeat.
 - Clocks are taken as exact, and the tolerance is only for distance.

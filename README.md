@@ -41,10 +41,13 @@ One rollback can give thousands of findings, so every report sums them up, whate
 - `setbacks` says which module lost distance, when and how much, in order of time. A record is *low* if it's the later record of a finding, and a *fall* if it's also below its module's record just before by more than the tolerance. A setback begins at a module's first low record and at each later fall, and holds its low records until the next begins. Its `evidence` is the finding with the largest drop among those. Its `loss` is how far the module is short in all by then, so don't add losses up: it's that drop or, if more, the module's previous loss plus the size of this fall.
 - `least_mileage` is how far the vehicle has gone at least. It's the highest record or, if more, the most that a module's last record and its last loss add up to. With no record there's none.
 
+A setback's *size* is its fall or, if it begins with none, its loss. It's *won back* if, from its first low record until its module's next setback begins, the module rises from one record to the next by at least that size, as it does after one stray reading. Such a setback is still listed, with its own loss, but later losses and the least mileage skip it. So a module's "previous" and "last" loss above are those of its latest setback that isn't won back, if any.
+
 Records in one second are taken lowest first. A loss or a least mileage above 9223372036854775807 is given as that number.
 
 **What logs can't settle:**
-- A replaced module looks like a wound-back one.
+- A real rollback that's driven off between two records counts as won back, so later losses and the least mileage are understated.
+- A replaced module looks like a wound-back one, and can still raise the figures. So can a reading that's too low, unless a single rise wins it back.
 - A reading that's too high raises the figures, unless it makes its module erratic. So can rounding or a wrong clock.
 - Two records in one second have no order, so it's taken that no module is wound back between them. If one was, the figures can be too high by that much, which is within the tolerance unless the module is erratic.
 - An erratic module gets no setback, even if it really was wound back. Its findings are still listed. A saved record can make a module erratic too.
@@ -169,7 +172,7 @@ The proofs assume that Stet's standard library and its Rust binding are right, t
 **Only tested:**
 - That the modules are asked at once, so that the call waits only as long as the slowest one, and that they're reported in the order you listed them. Generated vehicles are compared with a plain model for these.
 - That a record that reads too low is listed no more than once for each module that contradicts it.
-- Where each setback begins and so which low records it holds, the times that it gives, the ties for its evidence, and the order of setbacks. Also that a loss and the least mileage include all that the rules above add to them. Generated logs are compared with a plain model for these.
+- Where each setback begins and so which low records it holds, the times that it gives, the ties for its evidence, and the order of setbacks. Also that a loss and the least mileage include all that the rules above add to them, and nothing from a setback that's won back. Generated logs are compared with a plain model for these.
 - That the whole report, down to the order of its findings, is the same with saved records that are all sent again as with none.
 - That the tolerance advised for rounding leaves an honest vehicle clean.
 - That the erratic modules are in the order you listed them.

@@ -194,8 +194,11 @@ export fn inspect(modules: [Module], plausible: Window, tolerance: Tolerance) wa
         and result.counts_only_the_steady(known, tolerance)
         // The figures come from the steady modules' records alone, so no other can change one.
         and rollback.are_distinct(result.steady(known))
-        and result.setbacks == setback.find_setbacks(result.steady(known), tolerance)
-        and result.least_mileage == setback.least_mileage(result.steady(known), result.setbacks)
+        and if setback.find_setbacks(result.steady(known), tolerance) returns searched {
+          result.setbacks == searched.all
+            and result.least_mileage
+              == setback.least_mileage(result.steady(known), searched.lasting)
+        }
     }
   }
 

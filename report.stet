@@ -4,7 +4,7 @@
 
 import ./jump { Jump }
 import ./rollback { Finding, ModuleLog, Record, Tolerance, are_consistent }
-import ./setback { Setback }
+import ./setback { Setback, Setbacks }
 
 // Why a module gave no usable log. None of these is evidence of a rollback, but a malformed reply
 // rules out a clean verdict, since the log that's left out may have shown one.
@@ -186,8 +186,10 @@ pub fn judge(replies: [Reply], take known: List<ModuleLog>, tolerance: Tolerance
   claim result.explains_findings(old known, tolerance)
   claim result.counts_only_the_steady(old known, tolerance)
   claim rollback.are_distinct(result.steady(old known))
-    and result.setbacks == setback.find_setbacks(result.steady(old known), tolerance)
-    and result.least_mileage == setback.least_mileage(result.steady(old known), result.setbacks)
+  claim if setback.find_setbacks(result.steady(old known), tolerance) returns searched {
+    result.setbacks == searched.all
+      and result.least_mileage == setback.least_mileage(result.steady(old known), searched.lasting)
+  }
 
   spec all_known = known
   worst_jump = jump.find_worst(known, tolerance)
@@ -233,22 +235,29 @@ pub fn judge(replies: [Reply], take known: List<ModuleLog>, tolerance: Tolerance
   spec all_accepted = accepted
   steady = accepted.into_filtered(log => not erratic.has(log.module))
 
+  proof stay_distinct(all_known, answered, erratic)
+  prove rollback.are_distinct(steady)
+
   // Most vehicles have no finding, and are spared this search.
-  setbacks: List<Setback> = if findings.is_empty() {
-    []
+  Setbacks { all: setbacks, lasting } = if findings.is_empty() {
+    Setbacks {}
   } else {
     setback.find_setbacks(steady, tolerance)
   }
 
   prove setback.are_founded(setbacks, steady, tolerance)
       and setback.are_complete(setbacks, steady, tolerance)
-      and setback.overstate_nothing(setbacks, steady) by {
+      and setback.overstate_nothing(setbacks, steady)
+      and setback.are_founded(lasting, steady, tolerance)
+      and setback.overstate_nothing(lasting, steady) by {
     if findings.is_empty() { setback.none_are_needed(all_accepted, steady, tolerance) }
   }
 
-  prove setbacks == setback.find_setbacks(steady, tolerance)
+  prove if setback.find_setbacks(steady, tolerance) returns searched {
+    setbacks == searched.all and lasting == searched.lasting
+  }
 
-  least_mileage = setback.least_mileage(steady, setbacks)
+  least_mileage = setback.least_mileage(steady, lasting)
   prove setback.is_least_mileage(least_mileage, steady)
 
   found = Report {
@@ -275,6 +284,14 @@ pub fn judge(replies: [Reply], take known: List<ModuleLog>, tolerance: Tolerance
   proof more_records_clear_nobody(found, all_known, tolerance)
 
   found
+}
+
+proof fn stay_distinct(known: [ModuleLog], answered: [ModuleLog], erratic: [Text]) {
+  require rollback.are_distinct(known)
+
+  spec accepted = known.filter(log => answered.any(sent => sent.module == log.module))
+  claim rollback.are_distinct(accepted)
+  claim rollback.are_distinct(accepted.filter(log => not erratic.has(log.module)))
 }
 
 proof fn is_consistent_without_findings(findings: [Finding], logs: [ModuleLog], tolerance: Int) {

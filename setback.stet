@@ -19,8 +19,15 @@ pub data Setback {
   // and then to the first-listed module for the earlier record.
   evidence: Finding,
   // How far the module is short in all by then, in tenths of a kilometer. It includes the module's
-  // earlier setbacks, so don't add them up. It stops at the largest 64-bit number.
+  // earlier setbacks that weren't won back, so don't add them up. It stops at the largest 64-bit
+  // number.
   loss: Int,
+}
+
+pub data Setbacks {
+  all: List<Setback> = [],
+  // Each module's latest setback that isn't won back, if it has one.
+  lasting: List<Setback> = [],
 }
 
 // The evidence is a finding against the setback's module, and the loss is no less than its drop.
@@ -129,17 +136,21 @@ pub proof fn has_one(finding: Finding, setbacks: [Setback], logs: [ModuleLog], t
 
 // Returns the setbacks in order of their first low record's timestamp. Ties go to the first-listed
 // module.
-pub fn find_setbacks(logs: [ModuleLog], tolerance: Tolerance) -> List<Setback> {
+pub fn find_setbacks(logs: [ModuleLog], tolerance: Tolerance) -> Setbacks {
   proved require rollback.are_distinct(logs)
-  claim are_founded(result, logs, tolerance)
-  claim are_complete(result, logs, tolerance)
-  claim overstate_nothing(result, logs)
-  claim if rollback.are_complete([], logs, tolerance) { result.is_empty() }
+  claim are_founded(result.all, logs, tolerance)
+  claim are_complete(result.all, logs, tolerance)
+  claim overstate_nothing(result.all, logs)
+  claim are_founded(result.lasting, logs, tolerance) and overstate_nothing(result.lasting, logs)
+  claim if rollback.are_complete([], logs, tolerance) {
+    result.all.is_empty() and result.lasting.is_empty()
+  }
 
   peaks = peak.find_all(logs)
-  var setbacks = List<Setback>()
+  var setbacks = List<Setback>(), lasting = List<Setback>()
   for at, log in logs {
     invariant are_founded(setbacks, logs, tolerance) and overstate_nothing(setbacks, logs)
+    invariant are_founded(lasting, logs, tolerance) and overstate_nothing(lasting, logs)
     invariant every done in logs[..at] {
       show_all(setbacks, done.module, done.records, logs, tolerance)
     }
@@ -153,32 +164,39 @@ pub fn find_setbacks(logs: [ModuleLog], tolerance: Tolerance) -> List<Setback> {
         }
     }
 
-    setbacks.append(setbacks_of(log, logs, peaks, tolerance))
+    (own, lasting_at) = setbacks_of(log, logs, peaks, tolerance)
+    if lasting_at is some(i) { lasting.push(own[i]) }
+    setbacks.append(own)
   }
 
   setbacks.sort_by_int(setback => setback.behind_by)
   prove if setbacks.first() is some(first) { is_founded(first, logs, tolerance) }
-  setbacks
+  prove if lasting.first() is some(first) { is_founded(first, logs, tolerance) }
+  Setbacks { all: setbacks, lasting }
 }
 
+// Returns one module's setbacks, and the position of the latest that isn't won back.
 fn setbacks_of(
   log: ModuleLog,
   logs: [ModuleLog],
   peaks: [Peak],
   tolerance: Tolerance,
-) -> List<Setback> {
+) -> (List<Setback>, Size?) {
   proved require logs.has(log) and peak.are_from(peaks, logs)
-  claim every setback in result { setback.module == log.module }
-  claim are_founded(result, logs, tolerance)
-  claim show_all(result, log.module, log.records, logs, tolerance)
-  claim result.sum(setback => setback.low_records)
+  claim every setback in result.0 { setback.module == log.module }
+  claim are_founded(result.0, logs, tolerance)
+  claim show_all(result.0, log.module, log.records, logs, tolerance)
+  claim result.0.sum(setback => setback.low_records)
     == log.records.count(record => is_low(record, logs, tolerance))
-  claim overstate_nothing(result, logs)
+  claim overstate_nothing(result.0, logs)
+  claim if result.1 is some(i) { i < result.0.size }
 
   in_order = log.records.sorted_by(record => (record.timestamp, record.mileage))
 
-  var setbacks = List<Setback>()
+  // `lasting_at` leaves out the last setback, since that may yet be won back.
+  var setbacks = List<Setback>(), lasting_at: Size? = none, recovery = Recovery {}
   for at, record in in_order {
+    invariant if lasting_at is some(i) { i < setbacks.size }
     invariant every setback in setbacks {
       setback.module == log.module
         and setback.low_records <= at
@@ -190,6 +208,10 @@ fn setbacks_of(
     invariant setbacks.sum(setback => setback.low_records)
       == in_order[..at].count(done => is_low(done, logs, tolerance))
     invariant overstate_nothing(setbacks, logs)
+
+    if in_order[..at].last() is some(before) {
+      recovery.largest_rise = max(recovery.largest_rise, -drop(before, record))
+    }
 
     highest = peak.highest_before(logs, peaks, record.timestamp) else continue
     gap = drop(highest.record, record)
@@ -215,7 +237,8 @@ fn setbacks_of(
     }
 
     if in_order[..at].last() is some(before) and drop(before, record) > tolerance {
-      lost_before = setbacks.last()?.loss else 0
+      lasting_at = recovery.find_lasting(setbacks) else lasting_at
+      lost_before = if lasting_at is some(i) { setbacks[i].loss } else { 0 }
       loss = capped(max(gap, lost_before + drop(before, record)))
       prove every truth: History {
         if truth.fits(logs) {
@@ -226,6 +249,7 @@ fn setbacks_of(
       }
 
       setbacks.push(begin(finding, before.timestamp, loss))
+      recovery = Recovery { fall: drop(before, record) }
     } else if edit setbacks.last() is some(current) {
       current.low_records += 1
       if gap > drop(current.evidence.earlier.record, current.evidence.later.record) {
@@ -234,10 +258,23 @@ fn setbacks_of(
       }
     } else {
       setbacks.push(begin(finding, none, capped(gap)))
+      recovery = Recovery {}
     }
   }
 
-  setbacks
+  lasting_at = recovery.find_lasting(setbacks) else lasting_at
+  (setbacks, lasting_at)
+}
+
+// The fall that a module's last setback began with, if any, and the most that the module has risen
+// since then from one record to the next.
+data Recovery { fall: i128? = none, largest_rise: i128 = 0 }
+
+// Returns the position of the last setback, unless it's won back.
+fn Recovery.find_lasting(self, setbacks: [Setback]) -> Size? {
+  last = try setbacks.last()
+  size = @fall else i128(last.loss)
+  if @largest_rise >= size { none } else { setbacks.size - 1 }
 }
 
 fn begin(take evidence: Finding, fell_after: Int?, loss: Int) -> Setback {
@@ -251,24 +288,25 @@ fn begin(take evidence: Finding, fell_after: Int?, loss: Int) -> Setback {
   }
 }
 
-// Returns how far the vehicle has gone at least, or none if there's no record.
-pub fn least_mileage(logs: [ModuleLog], setbacks: [Setback]) -> Int? {
+// Returns how far the vehicle has gone at least, or none if there's no record. `lasting` has each
+// module's latest setback that isn't won back.
+pub fn least_mileage(logs: [ModuleLog], lasting: [Setback]) -> Int? {
   claim if rollback.are_distinct(logs)
-      and overstate_nothing(setbacks, logs)
-      and every setback in setbacks {
+      and overstate_nothing(lasting, logs)
+      and every setback in lasting {
         setback.evidence.later.module == setback.module
           and rollback.is_from(logs, setback.evidence.later)
       } {
     is_least_mileage(result, logs)
   }
 
-  logs.filter_map(log => least_shown_by(log, setbacks)).max()
+  logs.filter_map(log => least_shown_by(log, lasting)).max()
 }
 
-fn least_shown_by(log: ModuleLog, setbacks: [Setback]) -> Int? {
+fn least_shown_by(log: ModuleLog, lasting: [Setback]) -> Int? {
   highest = try log.records.max_by(record => record.mileage)
   last = try log.records.max_by(record => (record.timestamp, record.mileage))
-  loss = setbacks.last_where(setback => setback.module == log.module)?.loss else 0
+  loss = lasting.first_where(setback => setback.module == log.module)?.loss else 0
   max(highest.mileage, last.mileage.saturating_add(loss))
 }
 

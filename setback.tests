@@ -11,7 +11,7 @@ fn logs_of(entries: [Entries]) -> List<ModuleLog> {
 // Writes each setback as "module when, low records, loss: evidence", where a record is written as
 // "module@timestamp".
 fn setbacks_in(entries: [Entries], tolerance: Tolerance = 10) -> List<Text> {
-  find_setbacks(logs_of(entries), tolerance).map(setback => {
+  find_setbacks(logs_of(entries), tolerance).all.map(setback => {
     time = if setback.fell_after is some(before) { "fell {before} to" } else { "behind by" }
     evidence = "{show(setback.evidence.earlier)} > {show(setback.evidence.later)}"
     "{setback.module} {time} {setback.behind_by}, {setback.low_records} low, lost {setback.loss}: {evidence}"
@@ -37,9 +37,14 @@ test "small drops add up to a setback with no fall" {
     == ["0 behind by 3, 1 low, lost 16: 0@1 > 0@3"]
 }
 
-test "a loss is carried to the next fall, though the module caught up in between" {
+test "a loss is carried to the next fall, though the module caught up by smaller rises" {
+  expect setbacks_in([[(0, 500), (1, 400), (2, 499), (3, 598), (4, 548)]])
+    == ["0 fell 0 to 1, 1 low, lost 100: 0@0 > 0@1", "0 fell 3 to 4, 1 low, lost 150: 0@3 > 0@4"]
+}
+
+test "a loss that's won back is listed, but not carried to the next fall" {
   expect setbacks_in([[(0, 500), (1, 400), (2, 900), (3, 850)]])
-    == ["0 fell 0 to 1, 1 low, lost 100: 0@0 > 0@1", "0 fell 2 to 3, 1 low, lost 150: 0@2 > 0@3"]
+    == ["0 fell 0 to 1, 1 low, lost 100: 0@0 > 0@1", "0 fell 2 to 3, 1 low, lost 50: 0@2 > 0@3"]
 }
 
 test "a setback goes on past records that aren't low, and counts repeats" {
@@ -61,13 +66,13 @@ test "a tie for the evidence goes to the earliest low record, and then the first
 
 test "a loss stops at the largest number" {
   top = Int.max_value()
-  losses = find_setbacks(logs_of([[(0, top), (1, 1), (2, top), (3, 0), (4, top), (5, 0)]]), 10)
-  expect losses.map(setback => setback.loss) == [top - 1, top, top]
+  logs = logs_of([[(0, top), (1, 1), (2, top - 1), (3, 0), (4, top - 2), (5, 0)]])
+  expect find_setbacks(logs, 10).all.map(setback => setback.loss) == [top - 1, top, top]
 }
 
 fn least_in(entries: [Entries]) -> Int? {
   logs = logs_of(entries)
-  least_mileage(logs, find_setbacks(logs, 10))
+  least_mileage(logs, find_setbacks(logs, 10).lasting)
 }
 
 test "there's a least mileage if there's a record" {
@@ -80,8 +85,19 @@ test "the least mileage is the highest record, even if that isn't the last" {
 }
 
 test "the least mileage adds a module's last loss to its last record" {
-  expect least_in([[(4, 860), (4, 870), (0, 500), (1, 400), (2, 900), (3, 850)]]) == 870 + 150
+  expect least_in([[(4, 860), (4, 870), (0, 500), (1, 400), (2, 900), (3, 850)]]) == 870 + 50
+  expect least_in([[(4, 450), (4, 460), (0, 500), (1, 400), (2, 490), (3, 440)]]) == 460 + 150
   expect least_in([[(0, 500), (1, 400), (3, 450)], [(0, 500), (2, 300), (4, 320)]]) == 450 + 100
+}
+
+test "the size of a setback with no fall is its loss in the end" {
+  // The rise of 100 would win back the loss so far, but not the 300 that it grows to.
+  expect least_in([[(1, 400), (2, 500), (4, 510), (5, 520)], [(0, 500), (3, 810)]]) == 520 + 300
+}
+
+test "a rise before a setback begins doesn't win it back" {
+  expect least_in([[(0, 0), (1, 400), (3, 400), (4, 450)], [(2, 500)]]) == 450 + 100
+  expect least_in([[(0, 0), (1, 500), (3, 400), (4, 450)]]) == 450 + 100
 }
 
 test "the least mileage stops at the largest number" {
@@ -169,8 +185,8 @@ test "the setbacks and the least mileage are those of a plain model" (
   for tolerance in 0..=3 {
     setbacks = find_setbacks(logs, tolerance)
     plain = plain_setbacks(logs, tolerance)
-    expect setbacks == plain.map(it => it.setback)
-    expect least_mileage(logs, setbacks) == plain_least_mileage(logs, plain)
+    expect setbacks.all == plain.map(it => it.setback)
+    expect least_mileage(logs, setbacks.lasting) == plain_least_mileage(logs, plain)
   }
 }
 
@@ -190,5 +206,5 @@ test "stray low readings never make a vehicle seem to have gone further than it 
   }
 
   expect least_in([cluster, engine]) == mileage
-  expect find_setbacks(logs_of([cluster, engine]), 10).all(setback => setback.loss <= mileage)
+  expect find_setbacks(logs_of([cluster, engine]), 10).all.all(setback => setback.loss <= mileage)
 }

@@ -111,7 +111,7 @@ fn ties_go_to_the_first_listed_module() {
     let report = ask(&[(4, 120_000), (2, 70_000), (0, 100_000)], &[(0, 100_000), (2, 70_000)]);
     let setbacks = [cluster((2, 70_000)), engine((2, 70_000))]
         .map(|later| fell([0, 2], 1, 30_000, cluster((0, 100_000)), later));
-    check(&report, &[], &setbacks, Some(150_000));
+    check(&report, &[], &setbacks, Some(120_000));
 }
 
 #[test]
@@ -121,8 +121,9 @@ fn a_module_that_lags_has_a_setback_with_no_fall() {
     let setback = behind(2, 2, 9800, engine((3, 110_000)), cluster((4, 100_200)));
     check(&with_engine(&[(1, 105_000), (3, 110_000)]), &[], &[setback], Some(110_000));
 
+    // The cluster's next rise wins this one back.
     let setback = behind(2, 1, 11, engine((1, 100_111)), cluster((2, 100_100)));
-    check(&with_engine(&[(1, 100_111)]), &[], &[setback], Some(100_211));
+    check(&with_engine(&[(1, 100_111)]), &[], &[setback], Some(100_200));
 
     let report = with_engine(&[(1, 100_110)]);
     assert_eq!(report.verdict, Verdict::Clean);
