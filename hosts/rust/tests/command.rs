@@ -10,7 +10,7 @@ fn run(path: &str) -> (i32, String, String) {
     (output.status.code().unwrap(), text(output.stdout), text(output.stderr))
 }
 
-fn run_on(name: &str, contents: &str) -> (i32, String, String) {
+fn run_on(name: &str, contents: impl AsRef<[u8]>) -> (i32, String, String) {
     let path = format!("{}/{name}.txt", env!("CARGO_TARGET_TMPDIR"));
     fs::write(&path, contents).unwrap();
     run(&path)
@@ -239,4 +239,41 @@ fn long_logs_give_a_report_that_grows_only_with_their_length() {
     let (code, output, _) = run_on("long", &file);
     let suspects = output.lines().filter(|line| line.starts_with("suspect")).count();
     assert_eq!((code, suspects), (1, 3 * 3 * 50_000));
+}
+
+const WHOLE_FILE: &str = "\
+window 1577836800 1800000000
+module cluster 5000 0
+1750000000 69000
+module engine 5000 0
+1750864000 70000
+";
+
+fn refusal(message: &str) -> (i32, String, String) {
+    (3, "".into(), format!("inspector: {message}\n"))
+}
+
+const CUT_OFF: &str = "the last line has no line feed, so the file may have been cut off";
+
+#[test]
+fn a_file_whose_last_line_has_no_line_feed_gets_no_verdict() {
+    assert_eq!(run_on("whole", WHOLE_FILE).0, 0);
+    assert_eq!(run_on("whole", WHOLE_FILE.replace('\n', "\r\n")).0, 0);
+    for lost in ["00\n", "\n"] {
+        assert_eq!(run_on("cut", WHOLE_FILE.strip_suffix(lost).unwrap()), refusal(CUT_OFF));
+    }
+}
+
+#[test]
+fn bytes_that_are_not_utf8_spoil_only_their_own_reply() {
+    let with = |file: &str, lines: &[u8]| run_on("bytes", [file.as_bytes(), lines].concat());
+    let body = b"module body 5000 0\n\xff\xfe\n";
+
+    let (code, output, _) = with(WHOLE_FILE, body);
+    assert_eq!(code, 2);
+    assert!(output.ends_with("no answer: body (malformed reply)\n"), "{output}");
+    assert_eq!(with(&WHOLE_FILE.replace(" 70000", " 700"), body).0, 1);
+
+    assert_eq!(with(WHOLE_FILE, b"# \xff\xfe\n").0, 0);
+    assert_eq!(with(WHOLE_FILE, b"module \xff\xfe 5000 0\n"), refusal("can't understand line 6"));
 }
