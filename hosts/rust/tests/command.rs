@@ -277,3 +277,53 @@ fn bytes_that_are_not_utf8_spoil_only_their_own_reply() {
     assert_eq!(with(WHOLE_FILE, b"# \xff\xfe\n").0, 0);
     assert_eq!(with(WHOLE_FILE, b"module \xff\xfe 5000 0\n"), refusal("can't understand line 6"));
 }
+
+/// An honest vehicle, with a line of each kind.
+const EVERY_KIND_OF_LINE: &str = "\
+# Hall é
+window 0 9000
+module a 60000 0
+saved 1000 500
+2000 600
+module bé 60000 0
+3000 700
+";
+
+#[test]
+fn no_cut_gets_an_honest_vehicle_accused() {
+    for file in [EVERY_KIND_OF_LINE.into(), EVERY_KIND_OF_LINE.replace('\n', "\r\n")] {
+        for size in 1..=file.len() {
+            let left = &file.as_bytes()[..size];
+            let result = run_on("any-cut", left);
+            if left.ends_with(b"\n") {
+                assert_ne!(result.0, 1, "cut at {size}");
+            } else {
+                assert_eq!(result, refusal(CUT_OFF), "cut at {size}");
+            }
+        }
+    }
+}
+
+/// Puts a bad byte at each place after a line's first word, or anywhere in a record.
+#[test]
+fn a_bad_byte_does_only_what_its_kind_of_line_allows() {
+    let whole = run_on("any-byte", EVERY_KIND_OF_LINE);
+    let mut start = 0;
+    for (index, line) in EVERY_KIND_OF_LINE.lines().enumerate() {
+        let (before, after) = (&EVERY_KIND_OF_LINE[..start], start + line.len());
+        let (first_word, _) = line.split_once(' ').unwrap();
+        let (skipped, expected) = match first_word {
+            "#" => (1, whole.clone()),
+            "window" | "module" | "saved" => {
+                (first_word.len() + 1, refusal(&format!("can't understand line {}", index + 1)))
+            }
+            _ => (0, run_on("any-byte", format!("{before}??{}", &EVERY_KIND_OF_LINE[after..]))),
+        };
+        for at in start + skipped..=after {
+            let mut file = EVERY_KIND_OF_LINE.as_bytes().to_vec();
+            file.insert(at, 0xff);
+            assert_eq!(run_on("any-byte", file), expected, "at {at}");
+        }
+        start = after + 1;
+    }
+}
