@@ -49,3 +49,4 @@ A module's *records* are those that it sends now, and those that the caller save
 - A deadline beyond Stet's range of times, such as `Micros(i64::MAX)`, is refused.
 - The modules are reported in the order they were listed, and their names are compared exactly.
 - Asking no modules gives an inconclusive report.
+- In the command's file, a line's first word says what kind it is. So one whose keyword is itself damaged or mistyped is part of the reply above it, and makes that malformed.

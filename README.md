@@ -80,6 +80,8 @@ If there's a jump, it comes after any suspect lines, with the lower record first
 
 In the file, a line `saved TIMESTAMP MILEAGE` among a module's lines gives it a saved record.
 
+Bytes that aren't UTF-8 make just their own module's reply malformed. They're skipped in a comment, and are an error in a `window`, `module` or `saved` line. A file whose last line has no line feed may have been cut off, so it's refused with no report. **A cut at the end of a line can't be seen,** and what's left is inspected as if it were the whole file.
+
 It always uses the default tolerance. It exits with 0 for clean, 1 for rollback, 2 for inconclusive and 3 for an error.
 
 ## Call it from Rust

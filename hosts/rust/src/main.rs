@@ -7,11 +7,14 @@
 //!
 //! A line `saved TIMESTAMP MILEAGE`, anywhere among a module's lines, gives it a record from an
 //! earlier inspection, and is no part of its reply.
+//!
+//! Every line ends with a line feed or CR LF. Bytes that aren't UTF-8 make a reply malformed, are
+//! skipped in a comment, and are an error in a `window`, `module` or `saved` line.
 use std::error::Error;
 use std::io::{self, BufWriter, Write};
 use std::process::ExitCode;
 use std::time::Duration;
-use std::{env, fs};
+use std::{env, fs, str};
 
 use inspector::{SimulatedModule, SimulatedVehicle};
 use stet_odometer::{
@@ -36,8 +39,8 @@ fn main() -> ExitCode {
 fn run() -> Result<Verdict> {
     let args: Vec<_> = env::args_os().skip(1).collect();
     let [path] = &args[..] else { return Err("usage: inspector VEHICLE_FILE".into()) };
-    let text = fs::read_to_string(path).map_err(|error| format!("can't read {path:?}: {error}"))?;
-    let (window, modules, vehicle) = parse(&text)?;
+    let file = fs::read(path).map_err(|error| format!("can't read {path:?}: {error}"))?;
+    let (window, modules, vehicle) = parse(&file)?;
 
     let report = stet::block_on(inspect(&modules, &window, DEFAULT_TOLERANCE, &vehicle))?;
 
@@ -47,11 +50,17 @@ fn run() -> Result<Verdict> {
     Ok(report.verdict)
 }
 
-fn parse(text: &str) -> Result<(Window, Vec<Module>, SimulatedVehicle)> {
+fn parse(file: &[u8]) -> Result<(Window, Vec<Module>, SimulatedVehicle)> {
+    if file.last().is_some_and(|&byte| byte != b'\n') {
+        return Err("the last line has no line feed, so the file may have been cut off".into());
+    }
+
     let mut window = None;
     let mut modules = Vec::new();
     let mut simulated = Vec::new();
-    for (index, line) in text.lines().enumerate() {
+    for (index, bytes) in file.split_inclusive(|&byte| byte == b'\n').enumerate() {
+        // A bad byte becomes U+FFFD, which no number has. So only a name has to be checked for one.
+        let line = String::from_utf8_lossy(bytes);
         let bad_line = || format!("can't understand line {}", index + 1);
         match line.split_whitespace().collect::<Vec<_>>()[..] {
             [] => {}
@@ -60,7 +69,7 @@ fn parse(text: &str) -> Result<(Window, Vec<Module>, SimulatedVehicle)> {
                 let time = |word: &str| word.parse().map_err(|_| bad_line());
                 window = Some(Window { earliest: time(earliest)?, latest: time(latest)? });
             }
-            ["module", name, deadline, delay] => {
+            ["module", name, deadline, delay] if str::from_utf8(bytes).is_ok() => {
                 let ms = |word: &str| word.parse::<u32>().map_err(|_| bad_line());
                 let deadline = stet::Micros(i64::from(ms(deadline)?) * 1000);
                 let delay = Duration::from_millis(ms(delay)?.into());
@@ -73,7 +82,7 @@ fn parse(text: &str) -> Result<(Window, Vec<Module>, SimulatedVehicle)> {
                 modules.last_mut().ok_or_else(bad_line)?.saved.push(record);
             }
             ["window" | "module" | "saved", ..] => return Err(bad_line().into()),
-            _ => simulated.last_mut().ok_or_else(bad_line)?.reply.extend([line, "\n"]),
+            _ => simulated.last_mut().ok_or_else(bad_line)?.reply.push_str(&line),
         }
     }
     let window = window.ok_or("the file has no window line")?;

@@ -46,7 +46,8 @@ no answer: airbag (timed out)
 
 #[test]
 fn a_vehicle_with_a_garbled_reply() {
-    let file = "window 0 9\nmodule a 60000 0\n1 1\nmodule b 60000 0\n2 2\nmodule c 60000 0\n3 ?#!";
+    let file =
+        "window 0 9\nmodule a 60000 0\n1 1\nmodule b 60000 0\n2 2\nmodule c 60000 0\n3 ?#!\n";
     let expected = "\
 verdict: inconclusive
 least mileage: 0.2 km
@@ -85,7 +86,7 @@ suspect: a 90.0 km at 2, then a 10.2 km at 3
 jump: a 10.0 km at 1, then a 90.0 km at 2
 answered: a (records: 3)
 ";
-    let file = "window 0 9\nmodule a 60000 0\n1 100\n2 900\n3 102";
+    let file = "window 0 9\nmodule a 60000 0\n1 100\n2 900\n3 102\n";
     assert_eq!(run_on("spike", file), (1, expected.into(), "".into()));
 }
 
@@ -119,12 +120,15 @@ least mileage: 70.1 km
 #[test]
 fn a_vehicle_with_one_module() {
     let expected = "verdict: inconclusive\nleast mileage: 0.1 km\nanswered: a (records: 1)\n";
-    assert_eq!(run_on("one", "window 0 9\nmodule a 60000 0\n1 1"), (2, expected.into(), "".into()));
+    assert_eq!(
+        run_on("one", "window 0 9\nmodule a 60000 0\n1 1\n"),
+        (2, expected.into(), "".into())
+    );
 }
 
 #[test]
 fn a_vehicle_with_no_record_has_no_least_mileage() {
-    let file = "window 0 9\nmodule a 60000 0\nmodule b 60000 0\n0 1430000\n2 -1";
+    let file = "window 0 9\nmodule a 60000 0\nmodule b 60000 0\n0 1430000\n2 -1\n";
     let expected = "\
 verdict: inconclusive
 answered: a (records: 0)
@@ -185,7 +189,7 @@ no answer: cluster (timed out)
 #[test]
 fn a_saved_line_may_be_anywhere_among_its_modules_lines() {
     let file =
-        "window 0 9\nmodule a 60000 0\n1 1\n  saved\t2  2\n3 3\nsaved 9 9\nmodule b 60000 0\n4 4";
+        "window 0 9\nmodule a 60000 0\n1 1\n  saved\t2  2\n3 3\nsaved 9 9\nmodule b 60000 0\n4 4\n";
     let expected = "\
 verdict: clean
 least mileage: 0.9 km
@@ -213,11 +217,11 @@ fn a_bad_saved_line_gets_no_verdict() {
 fn a_bad_file_gets_no_verdict() {
     for (contents, message) in [
         ("", "the file has no window line"),
-        ("window 0 9\n1 1", "can't understand line 2"),
-        ("window 0 9\nsaved 1 1\nmodule a 5 0", "can't understand line 2"),
-        ("window 0 9\nmodule a 5", "can't understand line 2"),
-        ("window 0 9\nmodule a -5 0", "can't understand line 2"),
-        ("window 0 9\nmodule a 5 0\nmodule a 5 0", "the module a is listed twice"),
+        ("window 0 9\n1 1\n", "can't understand line 2"),
+        ("window 0 9\nsaved 1 1\nmodule a 5 0\n", "can't understand line 2"),
+        ("window 0 9\nmodule a 5\n", "can't understand line 2"),
+        ("window 0 9\nmodule a -5 0\n", "can't understand line 2"),
+        ("window 0 9\nmodule a 5 0\nmodule a 5 0\n", "the module a is listed twice"),
     ] {
         assert_eq!(run_on("bad", contents), (3, "".into(), format!("inspector: {message}\n")));
     }
