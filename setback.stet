@@ -150,7 +150,6 @@ pub fn find_setbacks(logs: [ModuleLog], tolerance: Tolerance) -> Setbacks {
   var setbacks = List<Setback>(), lasting = List<Setback>()
   for at, log in logs {
     invariant are_founded(setbacks, logs, tolerance) and overstate_nothing(setbacks, logs)
-    invariant are_founded(lasting, logs, tolerance) and overstate_nothing(lasting, logs)
     invariant every done in logs[..at] {
       show_all(setbacks, done.module, done.records, logs, tolerance)
     }

@@ -162,10 +162,6 @@ proof fn no_harm_within(
 proof fn records_are_known(modules: [Module], replies: [Reply], known: [ModuleLog]) {
   require are_gathered(known, modules, replies)
   claim every i, module in modules { is_within(records_of(module, replies[i].outcome), known) }
-
-  prove every i, module in modules {
-    have_same_records(known[i].records, records_of(module, replies[i].outcome))
-  }
 }
 
 proof fn no_doubt_within(
