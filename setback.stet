@@ -6,7 +6,8 @@ import ./rollback { Finding, ModuleLog, Reading, Record, Tolerance }
 
 // A run of one module's low records, which are those that a finding cites as its later record. It
 // begins at the module's first, or at a fall: a record that's below the one just before it by more
-// than the tolerance.
+// than the tolerance. It's won back if, before the next begins, the module rises from one record to
+// the next by at least its fall or, if it has none, its loss.
 pub data Setback {
   module: Text,
   // How many low records it holds, counting repeats.
@@ -24,6 +25,7 @@ pub data Setback {
   loss: Int,
 }
 
+// What the search finds. The least mileage comes from `lasting`.
 pub data Setbacks {
   all: List<Setback> = [],
   // Each module's latest setback that isn't won back, if it has one.
