@@ -9,7 +9,7 @@ The report has what was wound back and by how much, the suspect pairs, the worst
 | `Clean` | At least two modules send records now, no reply was malformed, and no two records contradict or make a jump, whether or not their modules answered. |
 | `Inconclusive` | It's no rollback, but fewer than two modules send records now, a reply was malformed, there's a jump, or a silent module's saved record contradicts another record. |
 
-Only records of modules that answered give findings, saved ones included. A record that reads too low is listed once for each module that contradicts it, beside that module's highest earlier record. NOTES.md has this and the other rules.
+Only records of modules that answered give findings, saved ones included. A record that reads too low is listed once for each module that contradicts it, beside that module's highest earlier record.
 
 A *jump* is a rise that no vehicle could drive: one record has the same or a later timestamp than another, and is higher by more than the tolerance plus a tenth of a kilometer for each second between them (360 km/h). It isn't a finding. The report gives the one that passes that limit by the most, whatever the verdict. Ties go to the earliest lower record, then the earliest higher record, then the first-listed module for the lower, and then for the higher.
 

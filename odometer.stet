@@ -260,7 +260,7 @@ export fn inspect(modules: [Module], plausible: Window, tolerance: Tolerance) wa
     }
   }
 
-  // **Doubt is no accusation.** A seller is only accused over a drop among the modules that
+  // **Every finding has evidence.** A seller is only accused over a drop among the modules that
   // answered.
   claim if succeeds and (result.verdict == :rollback or not result.findings.is_empty()) {
     any read_by_deadline(a, _) returned first {

@@ -13,7 +13,7 @@ pub spec fn is_merged(all: [Record], sent: [Record], saved: [Record]) -> Bool {
 pub fn merge(sent: [Record], saved: [Record]) -> List<Record> {
   claim is_merged(result, sent, saved)
 
-  // **Old news changes nothing.**
+  // Saved records that are all sent again change nothing.
   claim if saved.all(record => sent.has(record)) { result == sent }
 
   // An inspection with nothing saved is spared building the set.
