@@ -1,44 +1,8 @@
 //! Tests that a vehicle isn't called clean on doubtful evidence, across the real binding.
-use std::future::pending;
+mod common;
 
+use common::*;
 use stet_odometer::*;
-
-const T: i64 = 1_750_000_000;
-const WINDOW: Window = Window { earliest: 1_577_836_800, latest: 1_800_000_000 };
-const NAMES: [&str; 3] = ["cluster", "engine", "body"];
-
-/// What a module answers. With `None` it hangs.
-type Answer = Option<BusReadLog>;
-
-/// Has an answer for each module, in the order of `NAMES`.
-struct Vehicle<'a>(&'a [Answer]);
-
-impl Bus for Vehicle<'_> {
-    async fn read_log(&self, name: String, _: Window) -> Result<BusReadLog, stet::BoxError> {
-        match &self.0[NAMES.iter().position(|it| *it == name).unwrap()] {
-            Some(answer) => Ok(answer.clone()),
-            None => pending().await,
-        }
-    }
-}
-
-fn sends(entries: &[(i64, i64)]) -> Answer {
-    let records = entries.iter().map(|&(timestamp, mileage)| Record { timestamp, mileage });
-    Some(BusReadLog::Records(records.collect()))
-}
-
-fn ask(window: &Window, answers: &[Answer]) -> Report {
-    let modules = NAMES.iter().zip(answers).map(|(&name, answer)| Module {
-        name: name.into(),
-        deadline: stet::Micros(if answer.is_some() { 60_000_000 } else { 50_000 }),
-        saved: vec![],
-    });
-    stet::block_on(inspect(&modules.collect::<Vec<_>>(), window, 10, &Vehicle(answers))).unwrap()
-}
-
-fn reading(module: &str, timestamp: i64, mileage: i64) -> Reading {
-    Reading { module: module.into(), record: Record { timestamp, mileage } }
-}
 
 type Outcome = (Verdict, Vec<Finding>, Option<Jump>);
 
@@ -53,38 +17,37 @@ fn only_a_jump(lower: Reading, higher: Reading) -> Outcome {
 }
 
 /// A log that was wound back, and has one record dated 1970.
-fn spoiled_log() -> Answer {
-    sends(&[(T, 1_180_450), (T + 86_400, 905_127), (0, 5)])
+fn spoiled_log() -> Fake {
+    sends_at(&[(T, 1_180_450), (T + 86_400, 905_127), (0, 5)])
 }
 
 #[test]
 fn a_malformed_reply_rules_out_clean_and_silence_does_not() {
     for (cluster, reason, verdict) in [
         (spoiled_log(), Reason::Malformed, Verdict::Inconclusive),
-        (Some(BusReadLog::Malformed), Reason::Malformed, Verdict::Inconclusive),
-        (None, Reason::TimedOut, Verdict::Clean),
-        (Some(BusReadLog::Unreachable), Reason::Unreachable, Verdict::Clean),
+        (answers(BusReadLog::Malformed), Reason::Malformed, Verdict::Inconclusive),
+        (hangs(50.0), Reason::TimedOut, Verdict::Clean),
+        (answers(BusReadLog::Unreachable), Reason::Unreachable, Verdict::Clean),
     ] {
-        let (engine, body) = (sends(&[(T, 1_180_450)]), sends(&[(T + 3600, 1_180_900)]));
-        let report = ask(&WINDOW, &[cluster, engine, body]);
-        assert_eq!(report.unanswered, [Unanswered { module: "cluster".into(), reason }]);
+        let (engine, body) = (sends_at(&[(T, 1_180_450)]), sends_at(&[(T + 3600, 1_180_900)]));
+        let report = ask([cluster, engine, body]);
+        assert_eq!(report.unanswered, [unanswered("cluster", reason)]);
         assert_eq!(outcome(report), (verdict, vec![], None));
     }
 }
 
 #[test]
 fn a_malformed_reply_hides_no_finding_of_the_others() {
-    let (engine, body) = (sends(&[(T, 1_180_450)]), sends(&[(T + 3600, 900_000)]));
-    let report = ask(&WINDOW, &[spoiled_log(), engine, body]);
-    let cluster = Unanswered { module: "cluster".into(), reason: Reason::Malformed };
-    assert_eq!(report.unanswered, [cluster]);
+    let (engine, body) = (sends_at(&[(T, 1_180_450)]), sends_at(&[(T + 3600, 900_000)]));
+    let report = ask([spoiled_log(), engine, body]);
+    assert_eq!(report.unanswered, [unanswered("cluster", Reason::Malformed)]);
     let (earlier, later) = (reading("engine", T, 1_180_450), reading("body", T + 3600, 900_000));
     assert_eq!(outcome(report), (Verdict::Rollback, vec![Finding { earlier, later }], None));
 }
 
 #[test]
 fn current_readings_that_are_far_apart_are_never_clean() {
-    let read_at = |time| ask(&WINDOW, &[sends(&[(T, 900_000)]), sends(&[(time, 1_430_000)])]);
+    let read_at = |time| ask([sends_at(&[(T, 900_000)]), sends_at(&[(time, 1_430_000)])]);
     let cluster = || reading("cluster", T, 900_000);
     let engine = |time| reading("engine", time, 1_430_000);
     for time in [T, T + 1] {
@@ -97,7 +60,7 @@ fn current_readings_that_are_far_apart_are_never_clean() {
 
 #[test]
 fn a_rise_of_just_the_limit_is_clean_and_a_tenth_more_is_a_jump() {
-    let with_engine = |entry| outcome(ask(&WINDOW, &[sends(&[(T, 1000)]), sends(&[entry])]));
+    let with_engine = |entry| outcome(ask([sends_at(&[(T, 1000)]), sends_at(&[entry])]));
     for (time, limit) in [(T, 1010), (T + 60, 1070)] {
         assert_eq!(with_engine((time, limit)), CLEAN);
         assert_eq!(
@@ -109,8 +72,8 @@ fn a_rise_of_just_the_limit_is_clean_and_a_tenth_more_is_a_jump() {
 
 #[test]
 fn a_spike_is_a_jump_and_keeps_its_findings() {
-    let cluster = sends(&[(T, 1000), (T + 10, 16_777_215), (T + 20, 1002)]);
-    let report = ask(&WINDOW, &[cluster, sends(&[(T + 30, 1003)])]);
+    let cluster = sends_at(&[(T, 1000), (T + 10, 16_777_215), (T + 20, 1002)]);
+    let report = ask([cluster, sends_at(&[(T + 30, 1003)])]);
     let spike = || reading("cluster", T + 10, 16_777_215);
     let findings = vec![
         Finding { earlier: spike(), later: reading("cluster", T + 20, 1002) },
@@ -125,8 +88,8 @@ fn a_tie_goes_to_the_earliest_lower_record_and_then_the_first_listed_module() {
     for (first_mileage, lower) in
         [(1000, reading("cluster", T, 1000)), (1001, reading("cluster", T + 100, 1100))]
     {
-        let cluster = sends(&[(T + 100, 1100), (T, first_mileage)]);
-        let report = ask(&WINDOW, &[cluster, sends(&[(T + 100, 1100)]), sends(&[(T + 200, 5000)])]);
+        let cluster = sends_at(&[(T + 100, 1100), (T, first_mileage)]);
+        let report = ask([cluster, sends_at(&[(T + 100, 1100)]), sends_at(&[(T + 200, 5000)])]);
         assert_eq!(outcome(report), only_a_jump(lower, reading("body", T + 200, 5000)));
     }
 }
@@ -135,7 +98,10 @@ fn a_tie_goes_to_the_earliest_lower_record_and_then_the_first_listed_module() {
 fn the_widest_window_and_the_highest_mileage_do_not_overflow() {
     let (min, max) = (i64::MIN, i64::MAX);
     let window = Window { earliest: min, latest: max };
-    let with_engine = |entry| outcome(ask(&window, &[sends(&[(min, 0)]), sends(&[entry])]));
+    let with_engine = |entry| {
+        let vehicle = Vehicle::new([sends_at(&[(min, 0)]), sends_at(&[entry])]);
+        outcome(stet::block_on(inspect(&vehicle.modules, &window, 10, &vehicle)).unwrap())
+    };
     assert_eq!(with_engine((max, max)), CLEAN);
     assert_eq!(
         with_engine((min, max)),
@@ -146,6 +112,6 @@ fn the_widest_window_and_the_highest_mileage_do_not_overflow() {
 /// A comparison of every pair would take hours.
 #[test]
 fn three_logs_of_a_million_records_at_top_speed_are_clean() {
-    let log = sends(&(0..1_000_000).map(|i| (T + i, i)).collect::<Vec<_>>());
-    assert_eq!(outcome(ask(&WINDOW, &[log.clone(), log.clone(), log])), CLEAN);
+    let log = sends_at(&(0..1_000_000).map(|i| (T + i, i)).collect::<Vec<_>>());
+    assert_eq!(outcome(ask([log.clone(), log.clone(), log])), CLEAN);
 }

@@ -1,89 +1,24 @@
 //! Tests the records that a caller saved from earlier inspections, across the real binding.
-use std::future::pending;
-use std::sync::atomic::{AtomicUsize, Ordering};
+mod common;
+
 use std::time::{Duration, Instant};
 
+use common::*;
 use stet_odometer::*;
 
-const T: i64 = 1_750_000_000;
-const WINDOW: Window = Window { earliest: 1_577_836_800, latest: 1_800_000_000 };
-const NAMES: [&str; 3] = ["cluster", "engine", "body"];
-
-/// A day, and a mileage in tenths of a kilometer.
-type Entry = (i64, i64);
-
-struct Vehicle {
-    /// A log for each module, in the order of `NAMES`.
-    logs: Vec<Vec<Record>>,
-    reads: AtomicUsize,
-}
-
-impl Bus for Vehicle {
-    async fn read_log(&self, name: String, _: Window) -> Result<BusReadLog, stet::BoxError> {
-        self.reads.fetch_add(1, Ordering::Relaxed);
-        Ok(BusReadLog::Records(self.logs[NAMES.iter().position(|it| *it == name).unwrap()].clone()))
-    }
-}
-
-impl Vehicle {
-    fn new(logs: Vec<Vec<Record>>) -> Self {
-        Vehicle { logs, reads: AtomicUsize::new(0) }
-    }
-
-    fn inspect(&self, modules: &[Module]) -> Result<Report, stet::Error<Problem>> {
-        stet::block_on(inspect(modules, &WINDOW, 10, self))
-    }
-}
-
-/// Lists a module for each list of saved records, in the order of `NAMES`.
-fn with_saved(saved: impl IntoIterator<Item = Vec<Record>>) -> Vec<Module> {
-    let deadline = stet::Micros(60_000_000);
-    let module = |(name, saved): (&str, _)| Module { name: name.into(), deadline, saved };
-    NAMES.into_iter().zip(saved).map(module).collect()
-}
-
-fn day(n: i64) -> i64 {
-    T + 86_400 * n
-}
-
-fn record((n, mileage): Entry) -> Record {
-    Record { timestamp: day(n), mileage }
-}
-
-fn records(entries: &[Entry]) -> Vec<Record> {
-    entries.iter().copied().map(record).collect()
-}
-
 /// Takes what the cluster and the engine send, and then what they have saved.
-fn ask(sent: [&[Entry]; 2], saved: [&[Entry]; 2]) -> Report {
-    let report =
-        Vehicle::new(sent.map(records).into()).inspect(&with_saved(saved.map(records))).unwrap();
+fn ask_two(sent: [&[Entry]; 2], saved: [&[Entry]; 2]) -> Report {
+    let report = ask([0, 1].map(|at| sends(sent[at]).saved(records(saved[at]))));
     assert!(report.answered.iter().map(|log| log.records.clone()).eq(sent.map(records)));
     report
-}
-
-fn cluster(entry: Entry) -> Reading {
-    Reading { module: "cluster".into(), record: record(entry) }
-}
-
-fn engine(entry: Entry) -> Reading {
-    Reading { module: "engine".into(), record: record(entry) }
-}
-
-/// A setback of the module that has `later`.
-fn fell(days: [i64; 2], low_records: i64, loss: i64, earlier: Reading, later: Reading) -> Setback {
-    let module = later.module.clone();
-    let (fell_after, behind_by) = (Some(day(days[0])), day(days[1]));
-    let evidence = Finding { earlier, later };
-    Setback { module, low_records, fell_after, behind_by, evidence, loss }
 }
 
 #[test]
 fn saved_records_show_that_every_module_was_wound_back_and_wiped() {
     let sent: [&[Entry]; 2] = [&[(10, 70_000)], &[(11, 70_500)]];
-    assert_eq!(ask(sent, [&[], &[]]).verdict, Verdict::Clean);
+    assert_eq!(ask_two(sent, [&[], &[]]).verdict, Verdict::Clean);
 
-    let report = ask(sent, [&[(0, 100_000)], &[(1, 100_500)]]);
+    let report = ask_two(sent, [&[(0, 100_000)], &[(1, 100_500)]]);
     assert_eq!((report.verdict, report.findings.len()), (Verdict::Rollback, 4));
     let setbacks = [
         fell([0, 10], 1, 30_500, engine((1, 100_500)), cluster((10, 70_000))),
@@ -95,7 +30,7 @@ fn saved_records_show_that_every_module_was_wound_back_and_wiped() {
 
 #[test]
 fn a_second_hand_module_does_not_multiply_the_figures() {
-    let report = ask(
+    let report = ask_two(
         [&[(15, 500_000), (45, 510_000), (75, 520_000)], &[(75, 1_025_000)]],
         [&[(0, 1_000_000), (30, 1_010_000), (60, 1_020_000)], &[]],
     );
@@ -106,7 +41,7 @@ fn a_second_hand_module_does_not_multiply_the_figures() {
 
 #[test]
 fn a_saved_record_has_the_same_limits_as_any_other() {
-    let with_cluster = |saved| ask([&[(1, 100_000)]; 2], [&[(0, saved)], &[]]);
+    let with_cluster = |saved| ask_two([&[(1, 100_000)]; 2], [&[(0, saved)], &[]]);
 
     let report = with_cluster(100_010);
     assert_eq!((report.verdict, report.least_mileage), (Verdict::Clean, Some(100_010)));
@@ -124,7 +59,7 @@ fn a_saved_record_has_the_same_limits_as_any_other() {
 
 #[test]
 fn a_saved_record_is_ignored_if_it_is_sent_again_or_was_given_before() {
-    let report = ask(
+    let report = ask_two(
         [&[(0, 100_000), (2, 71_000), (2, 71_000)], &[(3, 101_500)]],
         [&[(2, 71_000), (1, 70_500), (0, 100_000), (1, 70_500)], &[]],
     );
@@ -135,7 +70,7 @@ fn a_saved_record_is_ignored_if_it_is_sent_again_or_was_given_before() {
 
 #[test]
 fn a_module_with_only_saved_records_is_a_witness_but_no_source() {
-    let with_engine = |sent| ask([&[], &[(1, sent)]], [&[(0, 100_000)], &[]]);
+    let with_engine = |sent| ask_two([&[], &[(1, sent)]], [&[(0, 100_000)], &[]]);
     assert_eq!(with_engine(100_500).verdict, Verdict::Inconclusive);
 
     let report = with_engine(70_000);
@@ -146,17 +81,6 @@ fn a_module_with_only_saved_records_is_a_witness_but_no_source() {
 
 #[test]
 fn unplugging_a_module_does_not_clear_a_vehicle_that_its_saved_records_contradict() {
-    struct Unplugged(Reason);
-    impl Bus for Unplugged {
-        async fn read_log(&self, name: String, _: Window) -> Result<BusReadLog, stet::BoxError> {
-            Ok(match (name.as_str(), self.0) {
-                ("cluster", Reason::Unreachable) => BusReadLog::Unreachable,
-                ("cluster", _) => pending().await,
-                _ => BusReadLog::Records(records(&[(10, 70_000)])),
-            })
-        }
-    }
-
     let cases: [(&[Entry], _); 5] = [
         (&[(0, 100_000)], Verdict::Inconclusive),
         (&[(0, 70_011)], Verdict::Inconclusive),
@@ -165,12 +89,13 @@ fn unplugging_a_module_does_not_clear_a_vehicle_that_its_saved_records_contradic
         (&[(0, 70_010)], Verdict::Clean),
     ];
     for (saved, verdict) in cases {
-        for reason in [Reason::TimedOut, Reason::Unreachable] {
-            let mut modules = with_saved([records(saved), vec![], vec![]]);
-            modules[0].deadline = stet::Micros(20_000);
-            let report =
-                stet::block_on(inspect(&modules, &WINDOW, 10, &Unplugged(reason))).unwrap();
-            assert_eq!(report.unanswered, [Unanswered { module: "cluster".into(), reason }]);
+        for (cluster, reason) in [
+            (hangs(20.0), Reason::TimedOut),
+            (answers(BusReadLog::Unreachable), Reason::Unreachable),
+        ] {
+            let other = sends(&[(10, 70_000)]);
+            let report = ask([cluster.saved(records(saved)), other.clone(), other]);
+            assert_eq!(report.unanswered, [unanswered("cluster", reason)]);
             assert_eq!(
                 (report.verdict, report.least_mileage),
                 (verdict, Some(70_000)),
@@ -184,11 +109,11 @@ fn unplugging_a_module_does_not_clear_a_vehicle_that_its_saved_records_contradic
 #[test]
 fn three_logs_of_a_million_records_that_are_all_saved_too_are_clean() {
     let log: Vec<_> = (0..1_000_000).map(|i| Record { timestamp: T + i, mileage: i }).collect();
-    let modules = with_saved(vec![log.iter().rev().cloned().collect(); 3]);
-    let vehicle = Vehicle::new(vec![log; 3]);
+    let saved = log.iter().rev().cloned().collect();
+    let vehicle = Vehicle::new(vec![sends_log(log).saved(saved); 3]);
 
     let start = Instant::now();
-    let report = vehicle.inspect(&modules).unwrap();
+    let report = vehicle.inspect().unwrap();
     let taken = start.elapsed();
     assert_eq!((report.verdict, report.least_mileage), (Verdict::Clean, Some(999_999)));
     assert!(taken < Duration::from_secs(5), "took {taken:?}");
@@ -196,37 +121,37 @@ fn three_logs_of_a_million_records_that_are_all_saved_too_are_clean() {
 
 #[test]
 fn an_implausible_saved_record_is_refused_before_any_module_is_asked() {
-    let vehicle = Vehicle::new(vec![vec![record((1, 100_000))]; 3]);
-    let refusal = |modules: &[Module]| match vehicle.inspect(modules) {
+    let zero_at = |timestamp| vec![Record { timestamp, mileage: 0 }];
+    let saved = [zero_at(WINDOW.earliest), zero_at(WINDOW.earliest - 1), records(&[(0, -1)])];
+    let vehicle = Vehicle::new(saved.map(|saved| sends(&[(1, 100_000)]).saved(saved)));
+    let refusal = |modules: &[Module]| match inspect_with(modules, &vehicle) {
         Err(stet::Error::Failed(problem)) => problem,
         other => panic!("not refused: {other:?}"),
     };
     let with_cluster_again = |modules: &[Module]| refusal(&[modules, &modules[..1]].concat());
     let duplicate = Problem::DuplicateModule("cluster".into());
 
-    let zero_at = |timestamp| vec![Record { timestamp, mileage: 0 }];
-    let mut modules =
-        with_saved([zero_at(1_577_836_800), zero_at(1_577_836_799), vec![record((0, -1))]]);
+    let mut modules = vehicle.modules.clone();
     for at in [1, 2] {
         assert_eq!(refusal(&modules), Problem::ImplausibleSavedRecord(NAMES[at].into()));
         assert_eq!(with_cluster_again(&modules), duplicate);
         modules[at].saved.clear();
     }
     assert_eq!(with_cluster_again(&modules), duplicate);
-    assert_eq!(vehicle.reads.load(Ordering::Relaxed), 0);
+    assert_eq!(vehicle.asked(), [""; 0]);
 
-    assert_eq!(vehicle.inspect(&modules).unwrap().verdict, Verdict::Clean);
+    assert_eq!(inspect_with(&modules, &vehicle).unwrap().verdict, Verdict::Clean);
 }
 
 #[test]
 fn a_bad_deadline_window_or_tolerance_is_refused_first() {
-    let vehicle = Vehicle::new(vec![]);
-    let modules = with_saved([vec![record((0, -1))]]);
+    let vehicle = Vehicle::new([sends(&[]).saved(records(&[(0, -1)]))]);
+    let modules = &vehicle.modules;
     let backward = Window { earliest: 1, latest: 0 };
     for result in [
-        vehicle.inspect(&[Module { deadline: stet::Micros(0), ..modules[0].clone() }]),
-        stet::block_on(inspect(&modules, &backward, 10, &vehicle)),
-        stet::block_on(inspect(&modules, &WINDOW, -1, &vehicle)),
+        inspect_with(&[Module { deadline: stet::Micros(0), ..modules[0].clone() }], &vehicle),
+        stet::block_on(inspect(modules, &backward, 10, &vehicle)),
+        stet::block_on(inspect(modules, &WINDOW, -1, &vehicle)),
     ] {
         let Err(stet::Error::Call(error)) = result else { panic!("not refused: {result:?}") };
         assert_eq!(error.kind, stet::ErrorKind::InvalidArgument);

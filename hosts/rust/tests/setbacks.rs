@@ -1,63 +1,11 @@
 //! Tests what a report says was wound back, when and by how much, across the real binding.
+mod common;
+
+use common::*;
 use stet_odometer::*;
 
-const T: i64 = 1_750_000_000;
-const WINDOW: Window = Window { earliest: 1_577_836_800, latest: 1_800_000_000 };
-const NAMES: [&str; 3] = ["cluster", "engine", "body"];
-
-/// A day, and a mileage in tenths of a kilometer.
-type Entry = (i64, i64);
-
-/// Has a log for each module, in the order of `NAMES`.
-struct Vehicle(Vec<Vec<Record>>);
-
-impl Bus for Vehicle {
-    async fn read_log(&self, name: String, _: Window) -> Result<BusReadLog, stet::BoxError> {
-        Ok(BusReadLog::Records(self.0[NAMES.iter().position(|it| *it == name).unwrap()].clone()))
-    }
-}
-
-impl Vehicle {
-    fn inspect(&self) -> Report {
-        let deadline = stet::Micros(60_000_000);
-        let modules = NAMES.map(|name| Module { name: name.into(), deadline, saved: vec![] });
-        stet::block_on(inspect(&modules[..self.0.len()], &WINDOW, 10, self)).unwrap()
-    }
-}
-
-fn day(n: i64) -> i64 {
-    T + 86_400 * n
-}
-
-fn record((n, mileage): Entry) -> Record {
-    Record { timestamp: day(n), mileage }
-}
-
-fn reading(module: &str, entry: Entry) -> Reading {
-    Reading { module: module.into(), record: record(entry) }
-}
-
-fn cluster(entry: Entry) -> Reading {
-    reading("cluster", entry)
-}
-
-fn engine(entry: Entry) -> Reading {
-    reading("engine", entry)
-}
-
-fn ask(cluster: &[Entry], engine: &[Entry]) -> Report {
-    Vehicle([cluster, engine].map(|log| log.iter().copied().map(record).collect()).into()).inspect()
-}
-
-/// A setback of the module that sent `later`, with no fall.
-fn behind(by: i64, low_records: i64, loss: i64, earlier: Reading, later: Reading) -> Setback {
-    let module = later.module.clone();
-    let evidence = Finding { earlier, later };
-    Setback { module, low_records, fell_after: None, behind_by: day(by), evidence, loss }
-}
-
-fn fell(days: [i64; 2], low_records: i64, loss: i64, earlier: Reading, later: Reading) -> Setback {
-    Setback { fell_after: Some(day(days[0])), ..behind(days[1], low_records, loss, earlier, later) }
+fn ask_two(cluster: &[Entry], engine: &[Entry]) -> Report {
+    ask([sends(cluster), sends(engine)])
 }
 
 #[track_caller]
@@ -73,10 +21,10 @@ fn a_second_fall_adds_to_the_loss_unless_the_evidence_shows_more() {
     let first = || fell([0, 2], 3, 29_900, engine((3, 101_900)), cluster((4, 72_000)));
 
     let second = fell([5, 6], 2, 39_400, engine((3, 101_900)), cluster((6, 63_000)));
-    check(&ask(&twice, &[(1, 100_500), (3, 101_900)]), &[], &[first(), second], Some(103_400));
+    check(&ask_two(&twice, &[(1, 100_500), (3, 101_900)]), &[], &[first(), second], Some(103_400));
 
     let second = fell([5, 6], 2, 46_000, engine((7, 110_000)), cluster((8, 64_000)));
-    let report = ask(&twice, &[(1, 100_500), (3, 101_900), (7, 110_000)]);
+    let report = ask_two(&twice, &[(1, 100_500), (3, 101_900), (7, 110_000)]);
     check(&report, &[], &[first(), second], Some(110_000));
 }
 
@@ -88,7 +36,7 @@ fn one_stray_reading_does_not_double_the_least_mileage() {
         (&stray[..], fell([0, 30], 1, 1_000_000, cluster(stray[0]), cluster(stray[1]))),
         (&stray[1..], behind(30, 1, 1_000_000, engine(steady[0]), cluster(stray[1]))),
     ] {
-        let report = ask(log, &steady);
+        let report = ask_two(log, &steady);
         assert_eq!(report.verdict, Verdict::Rollback);
         check(&report, &[], &[setback], Some(1_020_000));
     }
@@ -98,7 +46,7 @@ fn one_stray_reading_does_not_double_the_least_mileage() {
 fn a_setback_is_won_back_by_one_rise_of_its_whole_size() {
     let figures = |rest: &[Entry]| {
         let log = [&[(0, 100_000), (10, 70_000), (20, 71_000)], rest].concat();
-        let report = Vehicle(vec![log.into_iter().map(record).collect()]).inspect();
+        let report = ask([sends(&log)]);
         (report.setbacks.iter().map(|setback| setback.loss).collect(), report.least_mileage)
     };
     assert_eq!(figures(&[(30, 100_999)]), (vec![30_000], Some(130_999)));
@@ -108,7 +56,7 @@ fn a_setback_is_won_back_by_one_rise_of_its_whole_size() {
 
 #[test]
 fn ties_go_to_the_first_listed_module() {
-    let report = ask(&[(4, 120_000), (2, 70_000), (0, 100_000)], &[(0, 100_000), (2, 70_000)]);
+    let report = ask_two(&[(4, 120_000), (2, 70_000), (0, 100_000)], &[(0, 100_000), (2, 70_000)]);
     let setbacks = [cluster((2, 70_000)), engine((2, 70_000))]
         .map(|later| fell([0, 2], 1, 30_000, cluster((0, 100_000)), later));
     check(&report, &[], &setbacks, Some(120_000));
@@ -116,7 +64,7 @@ fn ties_go_to_the_first_listed_module() {
 
 #[test]
 fn a_module_that_lags_has_a_setback_with_no_fall() {
-    let with_engine = |log| ask(&[(0, 100_000), (2, 100_100), (4, 100_200)], log);
+    let with_engine = |log| ask_two(&[(0, 100_000), (2, 100_100), (4, 100_200)], log);
 
     let setback = behind(2, 2, 9800, engine((3, 110_000)), cluster((4, 100_200)));
     check(&with_engine(&[(1, 105_000), (3, 110_000)]), &[], &[setback], Some(110_000));
@@ -135,7 +83,7 @@ fn an_erratic_module_keeps_its_findings_and_changes_no_figure() {
     let spike = (1, 16_777_215);
     let wild = [(0, 100_000), spike, (3, 101_500)];
 
-    let report = ask(&[(0, 100_000), (2, 101_000)], &wild);
+    let report = ask_two(&[(0, 100_000), (2, 101_000)], &wild);
     let findings = [cluster((2, 101_000)), engine((3, 101_500))]
         .map(|later| Finding { earlier: engine(spike), later });
     assert_eq!(report.verdict, Verdict::Rollback);
@@ -144,12 +92,12 @@ fn an_erratic_module_keeps_its_findings_and_changes_no_figure() {
     check(&report, &["engine"], &[], Some(101_000));
 
     let setback = fell([0, 2], 1, 29_000, cluster((0, 100_000)), cluster((2, 71_000)));
-    check(&ask(&[(0, 100_000), (2, 71_000)], &wild), &["engine"], &[setback], Some(100_000));
+    check(&ask_two(&[(0, 100_000), (2, 71_000)], &wild), &["engine"], &[setback], Some(100_000));
 }
 
 #[test]
 fn a_jump_between_modules_makes_neither_erratic() {
-    let report = ask(&[(0, 900_000)], &[(0, 1_430_000)]);
+    let report = ask_two(&[(0, 900_000)], &[(0, 1_430_000)]);
     assert_eq!((report.verdict, report.jump.is_some()), (Verdict::Inconclusive, true));
     check(&report, &[], &[], Some(1_430_000));
 }
@@ -157,17 +105,16 @@ fn a_jump_between_modules_makes_neither_erratic() {
 #[test]
 fn a_malformed_reply_changes_no_figure() {
     let malformed = [(0, 1_430_000), (2, -1)];
-    let report = ask(&[(0, 900_000)], &malformed);
-    let engine = Unanswered { module: "engine".into(), reason: Reason::Malformed };
-    assert_eq!(report.unanswered, [engine]);
+    let report = ask_two(&[(0, 900_000)], &malformed);
+    assert_eq!(report.unanswered, [unanswered("engine", Reason::Malformed)]);
     check(&report, &[], &[], Some(900_000));
-    check(&ask(&[], &malformed), &[], &[], None);
+    check(&ask_two(&[], &malformed), &[], &[], None);
 }
 
 #[test]
 fn a_figure_stops_at_the_largest_number() {
     let setback = behind(1, 2, i64::MAX, engine((0, i64::MAX)), cluster((1, 0)));
-    check(&ask(&[(1, 0), (2, 5)], &[(0, i64::MAX)]), &[], &[setback], Some(i64::MAX));
+    check(&ask_two(&[(1, 0), (2, 5)], &[(0, i64::MAX)]), &[], &[setback], Some(i64::MAX));
 }
 
 #[test]
@@ -176,7 +123,7 @@ fn a_rollback_in_three_logs_of_a_million_records_is_one_setback() {
     let log = |lost| {
         (0..1_000_000).map(|i| at(i, 300_000 + i - if i < 500_000 { 0 } else { lost })).collect()
     };
-    let report = Vehicle(vec![log(300_000), log(0), log(0)]).inspect();
+    let report = ask([log(300_000), log(0), log(0)].map(sends_log));
 
     let [earlier, later] = [at(499_999, 799_999), at(500_000, 500_000)]
         .map(|record| Reading { module: "cluster".into(), record });
