@@ -1,7 +1,9 @@
 //! A vehicle whose modules do what a test says. Times are in milliseconds.
-use std::future::pending;
-use std::sync::Mutex;
-use std::time::Duration;
+use std::future::{pending, poll_fn};
+use std::sync::{Arc, Mutex, MutexGuard};
+use std::task::{Poll, Waker};
+use std::thread;
+use std::time::{Duration, Instant};
 
 use stet_odometer::*;
 
@@ -18,21 +20,38 @@ pub fn ms(count: f64) -> Duration {
 #[derive(Clone, Copy, Debug)]
 pub enum Delivery {
     AtOnce,
+    /// Another thread delivers it, as an adapter's would, this long after the module is asked.
+    AfterAsking(f64),
+    /// The same, but counted from when the vehicle is made, just before the call.
+    AfterStart(f64),
     Never,
 }
 use Delivery::*;
+
+/// What a read does once its reply has come.
+#[derive(Clone, Copy, Debug)]
+pub enum Conduct {
+    Returns,
+    /// It makes a log with this many copies of its first record.
+    Repeats(usize),
+    Blocks(f64),
+    BlocksAndHangs(f64),
+    HangsAndBlocksWhenDropped(f64),
+}
+use Conduct::*;
 
 /// One module, and how the caller lists it.
 #[derive(Clone, Debug)]
 pub struct Fake {
     answer: BusReadLog,
-    delivery: Delivery,
-    deadline: f64,
+    pub delivery: Delivery,
+    conduct: Conduct,
+    pub deadline: f64,
     saved: Vec<Record>,
 }
 
 pub fn answers(answer: BusReadLog) -> Fake {
-    Fake { answer, delivery: AtOnce, deadline: LONG, saved: vec![] }
+    Fake { answer, delivery: AtOnce, conduct: Returns, deadline: LONG, saved: vec![] }
 }
 
 pub fn sends_log(log: Vec<Record>) -> Fake {
@@ -57,6 +76,10 @@ impl Fake {
         Fake { delivery, ..self }
     }
 
+    pub fn then(self, conduct: Conduct) -> Fake {
+        Fake { conduct, ..self }
+    }
+
     pub fn deadline(self, deadline: f64) -> Fake {
         Fake { deadline, ..self }
     }
@@ -71,27 +94,42 @@ pub const NAMES: [&str; 4] = ["cluster", "engine", "body", "airbag"];
 
 pub type Inspection = Result<Report, stet::Error<Problem>>;
 
+/// When things really happened to a read, since a busy machine may run any of them late.
+#[derive(Clone, Copy, Default)]
+pub struct Times {
+    /// When another thread delivered its reply.
+    pub came: Option<Instant>,
+    /// When it began and stopped blocking, other than as it was dropped.
+    pub blocked: Option<(Instant, Instant)>,
+    /// When it returned or was dropped.
+    pub ended: Option<Instant>,
+}
+
 /// Each module hands its answer over once, so an inspection fails if one is asked again.
 pub struct Vehicle {
     pub modules: Vec<Module>,
+    pub start: Instant,
     reads: Vec<Read>,
-}
-
-struct Read {
-    delivery: Delivery,
-    /// It's gone once the module has been asked.
-    answer: Mutex<Option<BusReadLog>>,
 }
 
 impl Vehicle {
     pub fn new(fakes: impl IntoIterator<Item = Fake>) -> Vehicle {
         let (mut modules, mut reads) = (vec![], vec![]);
-        for (at, Fake { answer, delivery, deadline, saved }) in fakes.into_iter().enumerate() {
+        for (at, fake) in fakes.into_iter().enumerate() {
+            let Fake { answer, delivery, conduct, deadline, saved } = fake;
             let name = NAMES.get(at).map_or(format!("module {at}"), |name| name.to_string());
             modules.push(Module { name, deadline: ms(deadline).into(), saved });
-            reads.push(Read { delivery, answer: Mutex::new(Some(answer)) });
+            let state = State { answer: Some(answer), waker: None, times: Times::default() };
+            reads.push(Read { delivery, conduct, state: Arc::new(Mutex::new(state)) });
         }
-        Vehicle { modules, reads }
+
+        let start = Instant::now();
+        for read in &reads {
+            if let AfterStart(time) = read.delivery {
+                read.deliver_at(start + ms(time));
+            }
+        }
+        Vehicle { modules, start, reads }
     }
 
     pub fn inspect(&self) -> Inspection {
@@ -101,18 +139,102 @@ impl Vehicle {
     /// The modules that have been asked, in the order they're listed.
     pub fn asked(&self) -> Vec<&str> {
         let all = self.modules.iter().zip(&self.reads);
-        let asked = all.filter(|(_, read)| read.answer.lock().unwrap().is_none());
+        let asked = all.filter(|(_, read)| read.state().answer.is_none());
         asked.map(|(module, _)| module.name.as_str()).collect()
+    }
+
+    /// Each module's times, in the order they're listed.
+    pub fn times(&self) -> Vec<Times> {
+        self.reads.iter().map(|read| read.state().times).collect()
     }
 }
 
 impl Bus for Vehicle {
     async fn read_log(&self, name: String, _: Window) -> Result<BusReadLog, stet::BoxError> {
         let read = &self.reads[self.modules.iter().position(|it| it.name == name).unwrap()];
-        let answer = read.answer.lock().unwrap().take().expect("a module was asked twice");
-        match read.delivery {
-            AtOnce => Ok(answer),
-            Never => pending().await,
+        let mut answer = read.state().answer.take().expect("a module was asked twice");
+        let _under_way = UnderWay(read);
+
+        read.wait_for_reply().await;
+        match read.conduct {
+            Returns => {}
+            Repeats(count) => {
+                let BusReadLog::Records(log) = &mut answer else { panic!("there's no log") };
+                log.resize(count, log[0].clone());
+            }
+            Blocks(time) => read.block(time),
+            BlocksAndHangs(time) => {
+                read.block(time);
+                pending().await
+            }
+            HangsAndBlocksWhenDropped(_) => pending().await,
+        }
+        Ok(answer)
+    }
+}
+
+struct Read {
+    delivery: Delivery,
+    conduct: Conduct,
+    state: Arc<Mutex<State>>,
+}
+
+struct State {
+    /// It's gone once the module has been asked.
+    answer: Option<BusReadLog>,
+    waker: Option<Waker>,
+    times: Times,
+}
+
+impl Read {
+    fn state(&self) -> MutexGuard<'_, State> {
+        self.state.lock().unwrap()
+    }
+
+    async fn wait_for_reply(&self) {
+        match self.delivery {
+            AtOnce => return,
+            AfterAsking(time) => self.deliver_at(Instant::now() + ms(time)),
+            AfterStart(_) | Never => {}
+        }
+        poll_fn(|context| {
+            let mut state = self.state();
+            state.waker = Some(context.waker().clone());
+            state.times.came.map_or(Poll::Pending, |_| Poll::Ready(()))
+        })
+        .await
+    }
+
+    fn deliver_at(&self, at: Instant) {
+        let state = Arc::clone(&self.state);
+        thread::spawn(move || {
+            // A sleep alone isn't exact enough.
+            thread::sleep(at.saturating_duration_since(Instant::now() + ms(0.5)));
+            while Instant::now() < at {}
+
+            let mut state = state.lock().unwrap();
+            if let Some(waker) = state.waker.take() {
+                waker.wake();
+            }
+            state.times.came = Some(Instant::now());
+        });
+    }
+
+    fn block(&self, time: f64) {
+        let start = Instant::now();
+        thread::sleep(ms(time));
+        self.state().times.blocked = Some((start, Instant::now()));
+    }
+}
+
+/// Notes when a read ends, whether it returns or is dropped.
+struct UnderWay<'a>(&'a Read);
+
+impl Drop for UnderWay<'_> {
+    fn drop(&mut self) {
+        self.0.state().times.ended = Some(Instant::now());
+        if let HangsAndBlocksWhenDropped(time) = self.0.conduct {
+            thread::sleep(ms(time));
         }
     }
 }
