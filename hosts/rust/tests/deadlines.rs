@@ -2,6 +2,7 @@
 //! inspection runs on. A fake in Stet can't do that. Times are in milliseconds.
 mod common;
 
+use std::future::{poll_fn, Future};
 use std::sync::{Mutex, MutexGuard, PoisonError};
 use std::thread;
 
@@ -23,6 +24,93 @@ fn honest() -> Fake {
 /// A module that makes a rollback beside an honest one, if its log is used.
 fn wound_back() -> Fake {
     sends(&[(1, 70_000)])
+}
+
+#[test]
+fn the_modules_are_asked_at_once() {
+    let vehicle = Vehicle::new(vec![honest().delivered(AfterAsking(300.0)); 100]);
+    assert_eq!(vehicle.inspect().unwrap().answered.len(), 100);
+    assert!(vehicle.start.elapsed() < ms(10_000.0), "one at a time takes 30 s");
+}
+
+#[test]
+fn each_module_has_its_own_deadline() {
+    let slow = honest().delivered(AfterAsking(300.0));
+    let silent = wound_back().delivered(Never).deadline(50.0);
+    let vehicle = Vehicle::new([slow.clone(), silent, slow, answers(BusReadLog::Unreachable)]);
+    let report = vehicle.inspect().unwrap();
+    assert!(vehicle.start.elapsed() < ms(LONG / 2.0));
+    assert_eq!(report.verdict, Verdict::Clean);
+    assert_eq!(
+        report.unanswered,
+        [unanswered("engine", Reason::TimedOut), unanswered("airbag", Reason::Unreachable)]
+    );
+}
+
+#[test]
+fn a_read_is_dropped_at_its_own_deadline_while_the_others_go_on() {
+    let vehicle = Vehicle::new([hangs(SHORT), hangs(LONG)]);
+    let mut inspection = vehicle.inspection();
+    run_until(&mut inspection, || vehicle.asked().len() == 2 && vehicle.under_way() == ["engine"]);
+    assert!((ms(SHORT)..ms(LONG / 2.0)).contains(&vehicle.start.elapsed()));
+}
+
+#[test]
+fn a_silent_module_is_given_up_though_the_thread_is_never_free() {
+    let vehicle = Vehicle::new([hangs(1.0)]);
+    let mut inspection = vehicle.inspection();
+    let mut polls = 0;
+    let report = stet::block_on(poll_fn(|context| {
+        polls += 1;
+        assert!(polls <= 20, "it's still waiting");
+        thread::sleep(ms(5.0));
+        inspection.as_mut().poll(context)
+    }));
+    assert_eq!(report.unwrap().unanswered, [unanswered("cluster", Reason::TimedOut)]);
+}
+
+fn blocks_past_a_short_deadline() -> Fake {
+    wound_back().then(Blocks(SHORT + 200.0))
+}
+
+#[test]
+fn a_log_from_a_bus_that_blocked_past_the_deadline_is_used() {
+    for delivery in [AtOnce, OnNextPoll] {
+        let report =
+            ask([blocks_past_a_short_deadline().delivered(delivery).deadline(SHORT), honest()]);
+        assert_eq!(
+            (report.verdict, report.unanswered),
+            (Verdict::Rollback, vec![]),
+            "{delivery:?}"
+        );
+        assert_eq!(report.findings[0].later.module, "cluster");
+    }
+}
+
+#[test]
+fn a_module_that_is_asked_after_a_block_still_gets_its_whole_deadline() {
+    let report =
+        ask([blocks_past_a_short_deadline(), honest().delivered(OnNextPoll).deadline(SHORT)]);
+    assert_eq!((report.verdict, report.unanswered), (Verdict::Rollback, vec![]));
+}
+
+#[test]
+fn an_answer_that_was_ready_during_a_block_is_used() {
+    let report =
+        ask([honest().delivered(OnNextPoll).deadline(SHORT), blocks_past_a_short_deadline()]);
+    assert_eq!((report.verdict, report.unanswered), (Verdict::Rollback, vec![]));
+}
+
+/// The cluster answers in time, while the library is still taking in the airbag's reply.
+#[test]
+fn a_flood_of_nonsense_from_one_module_hides_no_rollback() {
+    let _turn = take_turn();
+    let mut flood = vec![record((0, 0)); 10_000_000];
+    flood.push(record((0, -1)));
+    let cluster = wound_back().delivered(AfterAsking(20.0)).deadline(100.0);
+    let report = ask([cluster, honest(), honest(), sends_log(flood).delivered(AfterAsking(5.0))]);
+    assert_eq!(report.verdict, Verdict::Rollback);
+    assert_eq!(report.unanswered, [unanswered("airbag", Reason::Malformed)]);
 }
 
 /// Takes each module with the reason that it should have for giving no log, if any. Returns how

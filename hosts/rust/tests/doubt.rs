@@ -97,10 +97,10 @@ fn a_tie_goes_to_the_earliest_lower_record_and_then_the_first_listed_module() {
 #[test]
 fn the_widest_window_and_the_highest_mileage_do_not_overflow() {
     let (min, max) = (i64::MIN, i64::MAX);
-    let window = Window { earliest: min, latest: max };
     let with_engine = |entry| {
-        let vehicle = Vehicle::new([sends_at(&[(min, 0)]), sends_at(&[entry])]);
-        outcome(stet::block_on(inspect(&vehicle.modules, &window, 10, &vehicle)).unwrap())
+        let mut vehicle = Vehicle::new([sends_at(&[(min, 0)]), sends_at(&[entry])]);
+        vehicle.window = Window { earliest: min, latest: max };
+        outcome(vehicle.inspect().unwrap())
     };
     assert_eq!(with_engine((max, max)), CLEAN);
     assert_eq!(

@@ -1,15 +1,12 @@
 //! Tests the library across the real binding, with real time. Only here can a module break the
 //! check on its records, since a fake in Stet has to keep it.
-use std::mem::take;
-use std::sync::Mutex;
 use std::thread;
-use std::time::{Duration, Instant};
+use std::time::Duration;
 
 use inspector::{SimulatedModule, SimulatedVehicle};
 use stet_odometer::*;
 
 const WINDOW: Window = Window { earliest: 1000, latest: 2000 };
-const NEVER: u64 = 3_600_000;
 
 type Inspection = Result<Report, stet::Error<Problem>>;
 
@@ -114,76 +111,6 @@ fn a_reply_is_malformed_exactly_when_a_record_is_implausible() {
         };
         assert_eq!((report.answered, report.unanswered), expected, "{records:?}");
     }
-}
-
-#[test]
-fn each_module_has_its_own_deadline() {
-    let vehicle = vehicle(&[
-        ("cluster", 300, "1400 900"),
-        ("body", NEVER, "1900 1"),
-        ("engine", 300, "1500 950"),
-    ]);
-    let modules = [
-        module("cluster", 60_000),
-        module("body", 50),
-        module("engine", 60_000),
-        module("trailer", 60_000),
-    ];
-    let start = Instant::now();
-    let report = ask(&modules, &vehicle).unwrap();
-    assert!(start.elapsed() < Duration::from_secs(30));
-    assert_eq!(report.verdict, Verdict::Clean);
-    assert_eq!(
-        report.unanswered,
-        [unanswered("body", Reason::TimedOut), unanswered("trailer", Reason::Unreachable)]
-    );
-}
-
-/// The cluster answers in time, while the library is still taking in the radio's reply.
-#[test]
-fn a_flood_of_nonsense_from_one_module_hides_no_rollback() {
-    struct Flooded {
-        vehicle: SimulatedVehicle,
-        flood: Mutex<Vec<Record>>,
-    }
-    impl Bus for Flooded {
-        async fn read_log(&self, name: String, at: Window) -> Result<BusReadLog, stet::BoxError> {
-            let is_radio = name == "radio";
-            let answer = self.vehicle.read_log(name, at).await?;
-            Ok(if is_radio {
-                BusReadLog::Records(take(&mut self.flood.lock().unwrap()))
-            } else {
-                answer
-            })
-        }
-    }
-
-    let mut flood = vec![Record { timestamp: 1000, mileage: 0 }; 10_000_000];
-    flood.push(Record { timestamp: 1000, mileage: -1 });
-    let vehicle = vehicle(&[
-        ("cluster", 20, "1900 1"),
-        ("engine", 0, "1400 900"),
-        ("body", 0, "1500 950"),
-        ("radio", 5, ""),
-    ]);
-    let modules = [
-        module("cluster", 100),
-        module("engine", 60_000),
-        module("body", 60_000),
-        module("radio", 60_000),
-    ];
-    let report = ask(&modules, &Flooded { vehicle, flood: flood.into() }).unwrap();
-    assert_eq!(report.verdict, Verdict::Rollback);
-    assert_eq!(report.unanswered, [unanswered("radio", Reason::Malformed)]);
-}
-
-#[test]
-fn the_modules_are_asked_at_once() {
-    let names: Vec<_> = (0..100).map(|i| format!("module {i}")).collect();
-    let entries: Vec<_> = names.iter().map(|name| (name.as_str(), 300, "1500 900")).collect();
-    let start = Instant::now();
-    assert_eq!(ask_all(&vehicle(&entries)).answered.len(), 100);
-    assert!(start.elapsed() < Duration::from_secs(10), "one at a time takes 30 s");
 }
 
 #[test]

@@ -1,11 +1,13 @@
 //! Tests what happens to each `read_log` future: when it's made, and when it's dropped. Stet's
 //! simulated time can't show that, and a fake in Stet can't block.
-use std::future::{pending, poll_fn, Future};
+mod common;
+
+use std::future::{pending, poll_fn};
 use std::sync::Mutex;
 use std::task::Poll;
-use std::thread;
 use std::time::{Duration, Instant};
 
+use common::run_until;
 use stet_odometer::*;
 
 const WINDOW: Window = Window { earliest: 1000, latest: 2000 };
@@ -13,7 +15,7 @@ const WINDOW: Window = Window { earliest: 1000, latest: 2000 };
 const SHORT: i64 = 1_000;
 const LONG: i64 = 60_000;
 
-/// Each module does what its name says. The two that block have a log that was wound back.
+/// Each module does what its name says.
 #[derive(Default)]
 struct WatchedBus {
     asked: Mutex<Vec<String>>,
@@ -42,10 +44,6 @@ impl Bus for WatchedBus {
         }
         Ok(match name.as_str() {
             "answers" | "waits and answers" => log(1400, 900),
-            "blocks" | "waits and blocks" => {
-                thread::sleep(Duration::from_millis(SHORT as u64 + 200));
-                log(1500, 100)
-            }
             "hangs" | "hangs too" => pending().await,
             "sends nonsense" => log(1500, -1),
             "says malformed" => BusReadLog::Malformed,
@@ -99,18 +97,6 @@ async fn wait_briefly() {
     .await
 }
 
-/// Runs `future` until `is_far_enough`, which has to come before it ends.
-fn run_until(future: &mut (impl Future + Unpin), is_far_enough: impl Fn() -> bool) {
-    stet::block_on(poll_fn(|context| {
-        assert!(std::pin::Pin::new(&mut *future).poll(context).is_pending(), "it ended first");
-        if is_far_enough() {
-            Poll::Ready(())
-        } else {
-            Poll::Pending
-        }
-    }))
-}
-
 fn reasons(report: &Report) -> Vec<(&str, Reason)> {
     report.unanswered.iter().map(|silent| (silent.module.as_str(), silent.reason)).collect()
 }
@@ -158,55 +144,6 @@ fn only_a_malformed_reply_costs_two_good_modules_the_clean_verdict() {
         let report = stet::block_on(WatchedBus::default().inspect(&modules)).unwrap();
         assert_eq!(report.verdict, verdict, "{third}");
     }
-}
-
-#[test]
-fn a_read_is_dropped_at_its_own_deadline_while_the_others_go_on() {
-    let bus = WatchedBus::default();
-    let start = Instant::now();
-    let mut inspection = Box::pin(bus.inspect(&[("hangs", SHORT), ("hangs too", LONG)]));
-    run_until(&mut inspection, || bus.asked().len() == 2 && bus.under_way() == ["hangs too"]);
-    assert!((SHORT..LONG / 2).contains(&(start.elapsed().as_millis() as i64)));
-}
-
-#[test]
-fn a_silent_module_is_given_up_though_the_thread_is_never_free() {
-    let bus = WatchedBus::default();
-    let mut inspection = Box::pin(bus.inspect(&[("hangs", 1)]));
-    let mut polls = 0;
-    let report = stet::block_on(poll_fn(|context| {
-        polls += 1;
-        assert!(polls <= 20, "it's still waiting");
-        thread::sleep(Duration::from_millis(5));
-        inspection.as_mut().poll(context)
-    }));
-    assert_eq!(reasons(&report.unwrap()), [("hangs", Reason::TimedOut)]);
-}
-
-#[test]
-fn a_log_from_a_bus_that_blocked_past_the_deadline_is_used() {
-    for blocker in ["blocks", "waits and blocks"] {
-        let bus = WatchedBus::default();
-        let report = stet::block_on(bus.inspect(&[(blocker, SHORT), ("answers", LONG)])).unwrap();
-        assert_eq!((report.verdict, reasons(&report)), (Verdict::Rollback, vec![]), "{blocker}");
-        assert_eq!(report.findings[0].later.module, blocker);
-    }
-}
-
-#[test]
-fn a_module_that_is_asked_after_a_block_still_gets_its_whole_deadline() {
-    let bus = WatchedBus::default();
-    let modules = [("blocks", LONG), ("waits and answers", SHORT)];
-    let report = stet::block_on(bus.inspect(&modules)).unwrap();
-    assert_eq!((report.verdict, reasons(&report)), (Verdict::Rollback, vec![]));
-}
-
-#[test]
-fn an_answer_that_was_ready_during_a_block_is_used() {
-    let bus = WatchedBus::default();
-    let modules = [("waits and answers", SHORT), ("blocks", LONG)];
-    let report = stet::block_on(bus.inspect(&modules)).unwrap();
-    assert_eq!((report.verdict, reasons(&report)), (Verdict::Rollback, vec![]));
 }
 
 #[test]

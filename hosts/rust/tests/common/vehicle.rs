@@ -1,5 +1,6 @@
 //! A vehicle whose modules do what a test says. Times are in milliseconds.
-use std::future::{pending, poll_fn};
+use std::future::{pending, poll_fn, Future};
+use std::pin::Pin;
 use std::sync::{Arc, Mutex, MutexGuard};
 use std::task::{Poll, Waker};
 use std::thread;
@@ -12,6 +13,9 @@ use super::{records, Entry, WINDOW};
 /// A deadline that even a busy machine meets.
 pub const LONG: f64 = 60_000.0;
 
+/// One that it meets for a module that answers at once.
+pub const SHORT: f64 = 1000.0;
+
 pub fn ms(count: f64) -> Duration {
     Duration::from_secs_f64(count / 1000.0)
 }
@@ -20,6 +24,8 @@ pub fn ms(count: f64) -> Duration {
 #[derive(Clone, Copy, Debug)]
 pub enum Delivery {
     AtOnce,
+    /// The read is pending once, and asks to be polled again at once.
+    OnNextPoll,
     /// Another thread delivers it, as an adapter's would, this long after the module is asked.
     AfterAsking(f64),
     /// The same, but counted from when the vehicle is made, just before the call.
@@ -108,6 +114,7 @@ pub struct Times {
 /// Each module hands its answer over once, so an inspection fails if one is asked again.
 pub struct Vehicle {
     pub modules: Vec<Module>,
+    pub window: Window,
     pub start: Instant,
     reads: Vec<Read>,
 }
@@ -129,18 +136,30 @@ impl Vehicle {
                 read.deliver_at(start + ms(time));
             }
         }
-        Vehicle { modules, start, reads }
+        Vehicle { modules, window: WINDOW, start, reads }
     }
 
     pub fn inspect(&self) -> Inspection {
-        inspect_with(&self.modules, self)
+        stet::block_on(self.inspection())
     }
 
-    /// The modules that have been asked, in the order they're listed.
+    /// Returns the inspection's future, for a test to poll or drop.
+    pub fn inspection(&self) -> Pin<Box<impl Future<Output = Inspection> + '_>> {
+        Box::pin(inspect(&self.modules, &self.window, DEFAULT_TOLERANCE, self))
+    }
+
     pub fn asked(&self) -> Vec<&str> {
-        let all = self.modules.iter().zip(&self.reads);
-        let asked = all.filter(|(_, read)| read.state().answer.is_none());
-        asked.map(|(module, _)| module.name.as_str()).collect()
+        self.names_where(|state| state.answer.is_none())
+    }
+
+    /// The modules whose reads have begun, and have neither returned nor been dropped.
+    pub fn under_way(&self) -> Vec<&str> {
+        self.names_where(|state| state.answer.is_none() && state.times.ended.is_none())
+    }
+
+    fn names_where(&self, is_chosen: impl Fn(&State) -> bool) -> Vec<&str> {
+        let chosen = self.modules.iter().zip(&self.reads).filter(|(_, it)| is_chosen(&it.state()));
+        chosen.map(|(module, _)| module.name.as_str()).collect()
     }
 
     /// Each module's times, in the order they're listed.
@@ -150,7 +169,8 @@ impl Vehicle {
 }
 
 impl Bus for Vehicle {
-    async fn read_log(&self, name: String, _: Window) -> Result<BusReadLog, stet::BoxError> {
+    async fn read_log(&self, name: String, window: Window) -> Result<BusReadLog, stet::BoxError> {
+        assert_eq!(window, self.window);
         let read = &self.reads[self.modules.iter().position(|it| it.name == name).unwrap()];
         let mut answer = read.state().answer.take().expect("a module was asked twice");
         let _under_way = UnderWay(read);
@@ -194,6 +214,7 @@ impl Read {
     async fn wait_for_reply(&self) {
         match self.delivery {
             AtOnce => return,
+            OnNextPoll => return wait_briefly().await,
             AfterAsking(time) => self.deliver_at(Instant::now() + ms(time)),
             AfterStart(_) | Never => {}
         }
@@ -227,6 +248,18 @@ impl Read {
     }
 }
 
+async fn wait_briefly() {
+    let mut has_waited = false;
+    poll_fn(|context| {
+        if std::mem::replace(&mut has_waited, true) {
+            return Poll::Ready(());
+        }
+        context.waker().wake_by_ref();
+        Poll::Pending
+    })
+    .await
+}
+
 /// Notes when a read ends, whether it returns or is dropped.
 struct UnderWay<'a>(&'a Read);
 
@@ -245,4 +278,16 @@ pub fn inspect_with(modules: &[Module], bus: &impl Bus) -> Inspection {
 
 pub fn ask(fakes: impl IntoIterator<Item = Fake>) -> Report {
     Vehicle::new(fakes).inspect().unwrap()
+}
+
+/// Runs `future` until `is_far_enough`, which has to come before it ends.
+pub fn run_until(future: &mut (impl Future + Unpin), is_far_enough: impl Fn() -> bool) {
+    stet::block_on(poll_fn(|context| {
+        assert!(Pin::new(&mut *future).poll(context).is_pending(), "it ended first");
+        if is_far_enough() {
+            Poll::Ready(())
+        } else {
+            Poll::Pending
+        }
+    }))
 }
