@@ -40,6 +40,12 @@ pub fn engine((n, mileage): Entry) -> Reading {
     reading("engine", day(n), mileage)
 }
 
+pub type Outcome = (Verdict, Vec<Finding>, Option<Jump>);
+
+pub fn outcome(report: Report) -> Outcome {
+    (report.verdict, report.findings, report.jump)
+}
+
 pub fn unanswered(module: &str, reason: Reason) -> Unanswered {
     Unanswered { module: module.into(), reason }
 }

@@ -38,6 +38,8 @@ use Delivery::*;
 #[derive(Clone, Copy, Debug)]
 pub enum Conduct {
     Returns,
+    /// It returns an `Err` with this message.
+    Fails(&'static str),
     /// It makes a log with this many copies of its first record.
     Repeats(usize),
     Blocks(f64),
@@ -125,7 +127,7 @@ impl Vehicle {
         for (at, fake) in fakes.into_iter().enumerate() {
             let Fake { answer, delivery, conduct, deadline, saved } = fake;
             let name = NAMES.get(at).map_or(format!("module {at}"), |name| name.to_string());
-            modules.push(Module { name, deadline: ms(deadline).into(), saved });
+            modules.push(Module { saved, ..module(&name, deadline) });
             let state = State { answer: Some(answer), waker: None, times: Times::default() };
             reads.push(Read { delivery, conduct, state: Arc::new(Mutex::new(state)) });
         }
@@ -172,12 +174,14 @@ impl Bus for Vehicle {
     async fn read_log(&self, name: String, window: Window) -> Result<BusReadLog, stet::BoxError> {
         assert_eq!(window, self.window);
         let read = &self.reads[self.modules.iter().position(|it| it.name == name).unwrap()];
-        let mut answer = read.state().answer.take().expect("a module was asked twice");
+        let answer = read.state().answer.take();
+        let mut answer = answer.expect("a module was asked twice");
         let _under_way = UnderWay(read);
 
         read.wait_for_reply().await;
         match read.conduct {
             Returns => {}
+            Fails(message) => return Err(message.into()),
             Repeats(count) => {
                 let BusReadLog::Records(log) = &mut answer else { panic!("there's no log") };
                 log.resize(count, log[0].clone());
@@ -270,6 +274,10 @@ impl Drop for UnderWay<'_> {
             thread::sleep(ms(time));
         }
     }
+}
+
+pub fn module(name: &str, deadline: f64) -> Module {
+    Module { name: name.into(), deadline: ms(deadline).into(), saved: vec![] }
 }
 
 pub fn inspect_with(modules: &[Module], bus: &impl Bus) -> Inspection {

@@ -1,48 +1,13 @@
-//! Tests that a vehicle isn't called clean on doubtful evidence, across the real binding.
+//! Tests the rises in mileage that no vehicle could drive, across the real binding.
 mod common;
 
 use common::*;
 use stet_odometer::*;
 
-type Outcome = (Verdict, Vec<Finding>, Option<Jump>);
-
 const CLEAN: Outcome = (Verdict::Clean, vec![], None);
-
-fn outcome(report: Report) -> Outcome {
-    (report.verdict, report.findings, report.jump)
-}
 
 fn only_a_jump(lower: Reading, higher: Reading) -> Outcome {
     (Verdict::Inconclusive, vec![], Some(Jump { lower, higher }))
-}
-
-/// A log that was wound back, and has one record dated 1970.
-fn spoiled_log() -> Fake {
-    sends_at(&[(T, 1_180_450), (T + 86_400, 905_127), (0, 5)])
-}
-
-#[test]
-fn a_malformed_reply_rules_out_clean_and_silence_does_not() {
-    for (cluster, reason, verdict) in [
-        (spoiled_log(), Reason::Malformed, Verdict::Inconclusive),
-        (answers(BusReadLog::Malformed), Reason::Malformed, Verdict::Inconclusive),
-        (hangs(50.0), Reason::TimedOut, Verdict::Clean),
-        (answers(BusReadLog::Unreachable), Reason::Unreachable, Verdict::Clean),
-    ] {
-        let (engine, body) = (sends_at(&[(T, 1_180_450)]), sends_at(&[(T + 3600, 1_180_900)]));
-        let report = ask([cluster, engine, body]);
-        assert_eq!(report.unanswered, [unanswered("cluster", reason)]);
-        assert_eq!(outcome(report), (verdict, vec![], None));
-    }
-}
-
-#[test]
-fn a_malformed_reply_hides_no_finding_of_the_others() {
-    let (engine, body) = (sends_at(&[(T, 1_180_450)]), sends_at(&[(T + 3600, 900_000)]));
-    let report = ask([spoiled_log(), engine, body]);
-    assert_eq!(report.unanswered, [unanswered("cluster", Reason::Malformed)]);
-    let (earlier, later) = (reading("engine", T, 1_180_450), reading("body", T + 3600, 900_000));
-    assert_eq!(outcome(report), (Verdict::Rollback, vec![Finding { earlier, later }], None));
 }
 
 #[test]
