@@ -16,6 +16,11 @@ fn run_on(name: &str, contents: impl AsRef<[u8]>) -> (i32, String, String) {
     run(&path)
 }
 
+/// What the command gives when it stops with this error.
+fn refusal(message: &str) -> (i32, String, String) {
+    (3, "".into(), format!("inspector: {message}\n"))
+}
+
 #[test]
 fn a_vehicle_that_was_wound_back() {
     let expected = "\
@@ -208,8 +213,7 @@ fn a_bad_saved_line_gets_no_verdict() {
         ("saved 1750086400 1 2", "can't understand line 5"),
         ("saved 1750086400 -1", "the module engine has an implausible saved record"),
     ] {
-        let expected = (3, "".into(), format!("inspector: {message}\n"));
-        assert_eq!(run_on("bad-saved", &file_with_fifth_line(line)), expected);
+        assert_eq!(run_on("bad-saved", file_with_fifth_line(line)), refusal(message));
     }
 }
 
@@ -223,7 +227,7 @@ fn a_bad_file_gets_no_verdict() {
         ("window 0 9\nmodule a -5 0\n", "can't understand line 2"),
         ("window 0 9\nmodule a 5 0\nmodule a 5 0\n", "the module a is listed twice"),
     ] {
-        assert_eq!(run_on("bad", contents), (3, "".into(), format!("inspector: {message}\n")));
+        assert_eq!(run_on("bad", contents), refusal(message));
     }
 }
 
@@ -252,10 +256,6 @@ module cluster 5000 0
 module engine 5000 0
 1750864000 70000
 ";
-
-fn refusal(message: &str) -> (i32, String, String) {
-    (3, "".into(), format!("inspector: {message}\n"))
-}
 
 const CUT_OFF: &str = "the last line has no line feed, so the file may have been cut off";
 
