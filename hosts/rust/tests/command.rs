@@ -4,8 +4,8 @@ use std::fs;
 use std::process::Command;
 
 /// Returns the exit code, the standard output and the standard error.
-fn run(path: &str) -> (i32, String, String) {
-    let output = Command::new(env!("CARGO_BIN_EXE_inspector")).arg(path).output().unwrap();
+fn run(args: &[&str]) -> (i32, String, String) {
+    let output = Command::new(env!("CARGO_BIN_EXE_inspector")).args(args).output().unwrap();
     let text = |bytes| String::from_utf8(bytes).unwrap();
     (output.status.code().unwrap(), text(output.stdout), text(output.stderr))
 }
@@ -13,7 +13,7 @@ fn run(path: &str) -> (i32, String, String) {
 fn run_on(name: &str, contents: impl AsRef<[u8]>) -> (i32, String, String) {
     let path = format!("{}/{name}.txt", env!("CARGO_TARGET_TMPDIR"));
     fs::write(&path, contents).unwrap();
-    run(&path)
+    run(&[&path])
 }
 
 /// What the command gives when it stops with this error.
@@ -34,7 +34,7 @@ answered: cluster (records: 3)
 answered: engine (records: 2)
 no answer: body (timed out)
 ";
-    assert_eq!(run("vehicles/wound-back.txt"), (1, expected.into(), "".into()));
+    assert_eq!(run(&["vehicles/wound-back.txt"]), (1, expected.into(), "".into()));
 }
 
 #[test]
@@ -46,7 +46,7 @@ answered: cluster (records: 2)
 answered: engine (records: 2)
 no answer: airbag (timed out)
 ";
-    assert_eq!(run("vehicles/honest.txt"), (0, expected.into(), "".into()));
+    assert_eq!(run(&["vehicles/honest.txt"]), (0, expected.into(), "".into()));
 }
 
 #[test]
@@ -256,6 +256,38 @@ module cluster 5000 0
 module engine 5000 0
 1750864000 70000
 ";
+
+#[test]
+fn a_line_with_a_mistyped_keyword_is_part_of_the_reply_above_it() {
+    let with = |keyword| run_on("mistyped", format!("{WHOLE_FILE}{keyword} 1750000000 100000\n"));
+    let (code, output, _) = with("saved");
+    assert_eq!((code, output.lines().next()), (1, Some("verdict: rollback")));
+
+    let expected = "\
+verdict: inconclusive
+least mileage: 6900.0 km
+answered: cluster (records: 1)
+no answer: engine (malformed reply)
+";
+    assert_eq!(with("Saved"), (2, expected.into(), "".into()));
+}
+
+#[test]
+fn the_window_line_may_come_last_but_not_twice() {
+    let (window, modules) = WHOLE_FILE.split_once('\n').unwrap();
+    let (code, output, _) = run_on("window", format!("{modules}{window}\n"));
+    assert_eq!((code, output.lines().next()), (0, Some("verdict: clean")));
+
+    let twice = format!("{WHOLE_FILE}{window}\n");
+    assert_eq!(run_on("window", twice), refusal("can't understand line 6"));
+}
+
+#[test]
+fn the_command_takes_exactly_one_argument() {
+    let usage = refusal("usage: inspector VEHICLE_FILE");
+    assert_eq!(run(&[]), usage);
+    assert_eq!(run(&["vehicles/honest.txt", "vehicles/honest.txt"]), usage);
+}
 
 const CUT_OFF: &str = "the last line has no line feed, so the file may have been cut off";
 

@@ -34,9 +34,45 @@ fn a_second_hand_module_does_not_multiply_the_figures() {
         [&[(15, 500_000), (45, 510_000), (75, 520_000)], &[(75, 1_025_000)]],
         [&[(0, 1_000_000), (30, 1_010_000), (60, 1_020_000)], &[]],
     );
-    let losses: Vec<_> = report.setbacks.iter().map(|setback| setback.loss).collect();
-    assert_eq!((report.verdict, losses), (Verdict::Rollback, vec![500_000; 3]));
+    assert_eq!((report.verdict, losses(&report)), (Verdict::Rollback, vec![500_000; 3]));
     assert_eq!(report.least_mileage, Some(1_025_000));
+}
+
+#[test]
+fn a_saved_record_can_win_a_setback_back() {
+    for (saved, least) in [(99_999, 129_999), (100_000, 100_000)] {
+        let report = ask([sends(&[(0, 100_000), (10, 70_000)]).saved(records(&[(20, saved)]))]);
+        assert_eq!(losses(&report), [30_000]);
+        assert_eq!((report.verdict, report.least_mileage), (Verdict::Rollback, Some(least)));
+    }
+}
+
+#[test]
+fn old_records_that_were_rewritten_make_their_modules_erratic() {
+    for (newest, verdict, findings) in
+        [(850_000, Verdict::Rollback, 4), (1_050_000, Verdict::Inconclusive, 0)]
+    {
+        let report = ask_two([&[(0, 700_000), (365, newest)]; 2], [&[(0, 1_000_000)]; 2]);
+        assert_eq!((report.verdict, report.findings.len()), (verdict, findings));
+        assert_eq!(report.erratic, ["cluster", "engine"]);
+        assert_eq!((report.setbacks, report.least_mileage), (vec![], None));
+        let (lower, higher) = (cluster((0, 700_000)), cluster((0, 1_000_000)));
+        assert_eq!(report.jump, Some(Jump { lower, higher }));
+    }
+}
+
+#[test]
+fn a_wild_record_that_is_its_modules_oldest_raises_the_figures() {
+    let (wild, now) = ((-100, 16_777_215), (0, 1_000_000));
+    let report = ask_two([&[now]; 2], [&[wild], &[]]);
+    assert_eq!((report.verdict, report.findings.len()), (Verdict::Rollback, 2));
+    assert_eq!((report.jump, report.erratic), (None, vec![]));
+    let setbacks = [
+        fell([-100, 0], 1, 15_777_215, cluster(wild), cluster(now)),
+        behind(0, 1, 15_777_215, cluster(wild), engine(now)),
+    ];
+    assert_eq!(report.setbacks, setbacks);
+    assert_eq!(report.least_mileage, Some(16_777_215));
 }
 
 #[test]
@@ -103,6 +139,17 @@ fn unplugging_a_module_does_not_clear_a_vehicle_that_its_saved_records_contradic
             );
             assert_eq!((report.findings, report.setbacks, report.jump), (vec![], vec![], None));
         }
+    }
+}
+
+#[test]
+fn two_silent_modules_that_contradict_only_each_other_rule_out_clean() {
+    for (saved, verdict) in [(69_994, Verdict::Inconclusive), (69_995, Verdict::Clean)] {
+        let first = hangs(20.0).saved(records(&[(0, 70_005)]));
+        let second = answers(BusReadLog::Unreachable).saved(records(&[(1, saved)]));
+        let report = ask([first, second, sends(&[(10, 70_000)]), sends(&[(10, 70_000)])]);
+        assert_eq!(report.least_mileage, Some(70_000));
+        assert_eq!(outcome(report), (verdict, vec![], None));
     }
 }
 

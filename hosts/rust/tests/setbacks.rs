@@ -47,11 +47,19 @@ fn a_setback_is_won_back_by_one_rise_of_its_whole_size() {
     let figures = |rest: &[Entry]| {
         let log = [&[(0, 100_000), (10, 70_000), (20, 71_000)], rest].concat();
         let report = ask([sends(&log)]);
-        (report.setbacks.iter().map(|setback| setback.loss).collect(), report.least_mileage)
+        (losses(&report), report.least_mileage)
     };
     assert_eq!(figures(&[(30, 100_999)]), (vec![30_000], Some(130_999)));
     assert_eq!(figures(&[(30, 101_000)]), (vec![30_000], Some(101_000)));
     assert_eq!(figures(&[(30, 0), (40, 72_000)]), (vec![30_000, 101_000], Some(102_000)));
+}
+
+#[test]
+fn a_loss_is_carried_past_a_later_setback_that_is_won_back() {
+    let log = [(0, 100_000), (10, 70_000), (20, 71_000), (30, 0), (40, 72_000), (50, 62_000)];
+    let report = ask([sends(&log)]);
+    assert_eq!(losses(&report), [30_000, 101_000, 40_000]);
+    assert_eq!((report.verdict, report.least_mileage), (Verdict::Rollback, Some(102_000)));
 }
 
 #[test]

@@ -15,6 +15,12 @@ fn a_drop_of_more_than_a_kilometer_is_a_rollback() {
     assert_eq!(with_cluster(890).verdict, Verdict::Clean);
 }
 
+#[test]
+fn a_second_module_counts_toward_clean_however_old_its_records_are() {
+    let report = ask([sends(&[(0, 900_000)]), sends(&[(-1800, 100)])]);
+    assert_eq!((report.verdict, report.least_mileage), (Verdict::Clean, Some(900_000)));
+}
+
 /// A log that was wound back, and has one record dated 1970.
 fn spoiled_log() -> Fake {
     sends_at(&[(T, 1_180_450), (T + 86_400, 905_127), (0, 5)])

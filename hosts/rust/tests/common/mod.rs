@@ -46,6 +46,10 @@ pub fn outcome(report: Report) -> Outcome {
     (report.verdict, report.findings, report.jump)
 }
 
+pub fn losses(report: &Report) -> Vec<i64> {
+    report.setbacks.iter().map(|setback| setback.loss).collect()
+}
+
 pub fn unanswered(module: &str, reason: Reason) -> Unanswered {
     Unanswered { module: module.into(), reason }
 }
