@@ -1,6 +1,6 @@
 // Says what may really have happened to a vehicle, so that claims can compare a report with it.
 
-import ./rollback { ModuleLog, Record }
+import ./logbook { ModuleLog, Record }
 
 // How far the vehicle has gone, and how far short each module was when it
 // wrote each record.

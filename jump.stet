@@ -1,6 +1,6 @@
 // Finds the worst rise in mileage that no vehicle could have driven in the time.
 
-import ./rollback { ModuleLog, Reading, Record, Tolerance }
+import ./logbook { ModuleLog, Reading, Record, Tolerance }
 
 // `higher` has the same or a later timestamp, and is higher by more than the tolerance plus a tenth
 // of a kilometer for each second between them, which is 360 km/h.

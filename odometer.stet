@@ -5,8 +5,9 @@ part proofs/odometer
 import tasks
 
 import ./jump
+import ./logbook { ModuleLog, Record, Tolerance }
 import ./report { Outcome, Reply, Report }
-import ./rollback { ModuleLog, Record, Tolerance }
+import ./rollback
 import ./saved
 import ./setback
 
@@ -193,7 +194,7 @@ export fn inspect(modules: [Module], plausible: Window, tolerance: Tolerance) wa
         and result.explains_findings(known, tolerance)
         and result.counts_only_the_steady(known, tolerance)
         // The figures come from the steady modules' records alone, so no other can change one.
-        and rollback.are_distinct(result.steady(known))
+        and logbook.are_distinct(result.steady(known))
         and if setback.find_setbacks(result.steady(known), tolerance) returns searched {
           result.setbacks == searched.all
             and result.least_mileage

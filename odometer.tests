@@ -44,11 +44,11 @@ test "a finding cites what the modules sent" {
   expect found.verdict == :rollback
   expect found.findings == [
     rollback.Finding {
-      earlier: rollback.Reading {
+      earlier: logbook.Reading {
         module: "engine",
         record: Record { timestamp: 1400, mileage: 900 },
       },
-      later: rollback.Reading {
+      later: logbook.Reading {
         module: "cluster",
         record: Record { timestamp: 1500, mileage: 100 },
       },
@@ -58,7 +58,7 @@ test "a finding cites what the modules sent" {
 
 test "an empty log is an answer" {
   found = inspect_fakes([FakeModule { name: "body", delay: 10ms, answer: :records([]) }])
-  expect found.answered == [rollback.ModuleLog { module: "body", records: [] }]
+  expect found.answered == [logbook.ModuleLog { module: "body", records: [] }]
   expect found.unanswered.is_empty() and found.verdict == :inconclusive
 }
 
@@ -313,7 +313,7 @@ test "the report and the time it takes are those of a plain model" (plans: Plans
   all_fakes = planned_fakes(plans, tick)
   fakes = each(without_saved(all_fakes), all_fakes)
 
-  var answered = List<rollback.ModuleLog>(), unanswered = List<Unanswered>(), longest = 0s
+  var answered = List<logbook.ModuleLog>(), unanswered = List<Unanswered>(), longest = 0s
   var evidence = List<Record>()
   for fake in fakes {
     module = fake.name
@@ -321,7 +321,7 @@ test "the report and the time it takes are those of a plain model" (plans: Plans
     if fake.delay > fake.deadline {
       unanswered.push(Unanswered { module, reason: :timed_out })
     } else if fake.answer is :records(records) {
-      answered.push(rollback.ModuleLog { module, records })
+      answered.push(logbook.ModuleLog { module, records })
       evidence.append(records + fake.saved)
     } else {
       reason: report.Reason = if fake.answer is :malformed { :malformed } else { :unreachable }

@@ -1,7 +1,7 @@
 // Looks up the highest record before a given time in all of a vehicle's logs together, so that a
 // lookup costs no more with many modules than with one.
 
-import ./rollback { ModuleLog, Record }
+import ./logbook { ModuleLog, Record }
 
 // A record, and the position of the log that it's from.
 pub data Peak { record: Record, sender: Size }

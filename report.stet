@@ -3,7 +3,8 @@
 // `known` has a log for each module that was asked, with what it sends now and its saved records.
 
 import ./jump { Jump }
-import ./rollback { Finding, ModuleLog, Record, Tolerance, are_consistent }
+import ./logbook { ModuleLog, Record, Tolerance }
+import ./rollback { Finding, are_consistent }
 import ./setback { Setback, Setbacks }
 
 // Why a module gave no usable log. None of these is evidence of a rollback, but a malformed reply
@@ -185,7 +186,7 @@ pub fn judge(replies: [Reply], take known: List<ModuleLog>, tolerance: Tolerance
   claim result.overstates_nothing(old known)
   claim result.explains_findings(old known, tolerance)
   claim result.counts_only_the_steady(old known, tolerance)
-  claim rollback.are_distinct(result.steady(old known))
+  claim logbook.are_distinct(result.steady(old known))
   claim if setback.find_setbacks(result.steady(old known), tolerance) returns searched {
     result.setbacks == searched.all
       and result.least_mileage == setback.least_mileage(result.steady(old known), searched.lasting)
@@ -236,7 +237,7 @@ pub fn judge(replies: [Reply], take known: List<ModuleLog>, tolerance: Tolerance
   steady = accepted.into_filtered(log => not erratic.has(log.module))
 
   proof stay_distinct(all_known, answered, erratic)
-  prove rollback.are_distinct(steady)
+  prove logbook.are_distinct(steady)
 
   // Most vehicles have no finding, and are spared this search.
   Setbacks { all: setbacks, lasting } = if findings.is_empty() {
@@ -276,8 +277,8 @@ pub fn judge(replies: [Reply], take known: List<ModuleLog>, tolerance: Tolerance
   // The verdict's proof is slow without these steps.
   proof is_consistent_without_findings(found.findings, all_accepted, tolerance)
   prove if found.findings.first() is some(finding) {
-    rollback.is_from(all_accepted, finding.earlier)
-      and rollback.is_from(all_accepted, finding.later)
+    logbook.is_from(all_accepted, finding.earlier)
+      and logbook.is_from(all_accepted, finding.later)
       and not are_consistent(all_accepted, tolerance)
   }
 
@@ -287,11 +288,11 @@ pub fn judge(replies: [Reply], take known: List<ModuleLog>, tolerance: Tolerance
 }
 
 proof fn stay_distinct(known: [ModuleLog], answered: [ModuleLog], erratic: [Text]) {
-  require rollback.are_distinct(known)
+  require logbook.are_distinct(known)
 
   spec accepted = known.filter(log => answered.any(sent => sent.module == log.module))
-  claim rollback.are_distinct(accepted)
-  claim rollback.are_distinct(accepted.filter(log => not erratic.has(log.module)))
+  claim logbook.are_distinct(accepted)
+  claim logbook.are_distinct(accepted.filter(log => not erratic.has(log.module)))
 }
 
 proof fn is_consistent_without_findings(findings: [Finding], logs: [ModuleLog], tolerance: Int) {
@@ -330,8 +331,8 @@ proof fn has_explanation(found: Report, known: [ModuleLog], tolerance: Int) {
 
   are_all_steady = every log in found.answered { not found.erratic.has(log.module) }
   prove if are_all_steady and found.findings.first() is some(finding) {
-    rollback.is_from(found.steady(known), finding.earlier)
-      and rollback.is_from(found.steady(known), finding.later)
+    logbook.is_from(found.steady(known), finding.earlier)
+      and logbook.is_from(found.steady(known), finding.later)
       and found.setbacks.size > 0
   } by {
     if found.findings.first() is some(first) {

@@ -1,23 +1,6 @@
 // Finds the records in a vehicle's mileage logs that contradict each other.
 
-// One entry in a module's log. The numbers have no ranges, because a range would make Rust's
-// binding abort the whole call over one module's bad record.
-pub data Record {
-  // Seconds since the start of 1970, in UTC.
-  timestamp: Int,
-  // Tenths of a kilometer.
-  mileage: Int,
-}
-
-// How far a later record may read below an earlier one, or above what a vehicle could have driven
-// since then, in tenths of a kilometer.
-pub type Tolerance = Int where it >= 0
-
-// One module's records.
-pub data ModuleLog { module: Text, records: List<Record> }
-
-// A record, and the module that sent it, now or at an earlier inspection.
-pub data Reading { module: Text, record: Record }
+import ./logbook { ModuleLog, Reading, Record, Tolerance, is_from }
 
 // A suspect pair: `later` has the later timestamp, and yet reads lower by more than the tolerance.
 pub data Finding { earlier: Reading, later: Reading }
@@ -33,18 +16,6 @@ pub spec fn are_consistent(logs: [ModuleLog], tolerance: Int) -> Bool {
         every later in b.records { not contradicts(earlier, later, tolerance) }
       }
     }
-  }
-}
-
-pub spec fn is_from(logs: [ModuleLog], reading: Reading) -> Bool {
-  any log in logs {
-    log.module == reading.module and log.records.has(reading.record)
-  }
-}
-
-pub spec fn are_distinct(logs: [ModuleLog]) -> Bool {
-  every j in 0..logs.size {
-    every i in 0..j { logs[i].module != logs[j].module }
   }
 }
 

@@ -1,6 +1,6 @@
 // Puts the records that a module sent at earlier inspections together with those that it sends now.
 
-import ./rollback { Record }
+import ./logbook { Record }
 
 // `all` is `sent`, repeats and all, and then each saved record that isn't there yet, just once.
 pub spec fn is_merged(all: [Record], sent: [Record], saved: [Record]) -> Bool {

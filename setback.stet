@@ -1,8 +1,9 @@
 // Sums up a vehicle's findings as which module lost distance, when, and how much.
 
 import ./history { History }
+import ./logbook { ModuleLog, Reading, Record, Tolerance }
 import ./peak { Peak }
-import ./rollback { Finding, ModuleLog, Reading, Record, Tolerance }
+import ./rollback { Finding }
 
 // A run of one module's low records, which are those that a finding cites as its later record. It
 // begins at the module's first, or at a fall: a record that's below the one just before it by more
@@ -131,7 +132,7 @@ pub proof fn none_are_needed(logs: [ModuleLog], chosen: [ModuleLog], tolerance: 
 // Logs with a finding have a setback.
 pub proof fn has_one(finding: Finding, setbacks: [Setback], logs: [ModuleLog], tolerance: Int) {
   require are_complete(setbacks, logs, tolerance)
-  require rollback.is_from(logs, finding.earlier), rollback.is_from(logs, finding.later)
+  require logbook.is_from(logs, finding.earlier), logbook.is_from(logs, finding.later)
   require rollback.contradicts(finding.earlier.record, finding.later.record, tolerance)
   claim setbacks.size > 0
 }
@@ -139,7 +140,7 @@ pub proof fn has_one(finding: Finding, setbacks: [Setback], logs: [ModuleLog], t
 // Returns the setbacks in order of their first low record's timestamp. Ties go to the first-listed
 // module.
 pub fn find_setbacks(logs: [ModuleLog], tolerance: Tolerance) -> Setbacks {
-  proved require rollback.are_distinct(logs)
+  proved require logbook.are_distinct(logs)
   claim are_founded(result.all, logs, tolerance)
   claim are_complete(result.all, logs, tolerance)
   claim overstate_nothing(result.all, logs)
@@ -292,11 +293,11 @@ fn begin(take evidence: Finding, fell_after: Int?, loss: Int) -> Setback {
 // Returns how far the vehicle has gone at least, or none if there's no record. `lasting` has each
 // module's latest setback that isn't won back.
 pub fn least_mileage(logs: [ModuleLog], lasting: [Setback]) -> Int? {
-  claim if rollback.are_distinct(logs)
+  claim if logbook.are_distinct(logs)
       and overstate_nothing(lasting, logs)
       and every setback in lasting {
         setback.evidence.later.module == setback.module
-          and rollback.is_from(logs, setback.evidence.later)
+          and logbook.is_from(logs, setback.evidence.later)
       } {
     is_least_mileage(result, logs)
   }

@@ -83,7 +83,7 @@ proof fn follows_the_evidence(
     accepted_is_evidence(found, modules, replies, known)
     prove not rollback.are_consistent(found.accepted(known), tolerance) by {
       if found.findings.first() is some(first) {
-        prove rollback.is_from(found.accepted(known), first.earlier)
+        prove logbook.is_from(found.accepted(known), first.earlier)
       }
     }
 
