@@ -1,93 +1,125 @@
-// Looks up the highest record before a given time in all of a vehicle's logs together, so that a
-// lookup costs no more with many modules than with one.
+// Looks up the highest record before a given time, in one module's log or in all of them together.
+//
+// The *peaks* are the records that outrank all those before them, in order of time. They're found
+// once, and each lookup is then a binary search.
 
 import ./logbook { ModuleLog, Record }
 
 // A record, and the position of the log that it's from.
-pub data Peak { record: Record, sender: Size }
+pub data Sent { record: Record, sender: Size }
+
+// What can be searched. One log's records are searched as they are, since a `Sent` for each would
+// take half as much memory again.
+pub trait Entry: Plain {
+  record(self) -> Record
+  sender(self) -> Size
+}
+
+Record is Entry {
+  fn record(self) -> Record { self }
+  fn sender(self) -> Size { 0 }
+}
+
+pub Sent is Entry {
+  fn record(self) -> Record { @record }
+  fn sender(self) -> Size { @sender }
+}
+
+fn Entry.time(self) -> Int { @record().timestamp }
 
 // The highest record has the largest rank, and a tie goes to the first-listed module.
-fn rank(peak: Peak) -> (Int, Int) { (peak.record.mileage, -peak.sender) }
+fn Entry.rank(self) -> (Int, Int) { (@record().mileage, -@sender()) }
 
-spec fn is_from(logs: [ModuleLog], peak: Peak) -> Bool {
-  peak.sender < logs.size and logs[peak.sender].records.has(peak.record)
+// `peak` is higher than `other`, or wins the tie, or is the same. The claims use this, and not
+// `rank`, so that a slip in one can't change both.
+pub spec fn beats<T: Entry>(peak: T, other: T) -> Bool {
+  (peak.record().mileage, -peak.sender(), -peak.record().timestamp)
+    >= (other.record().mileage, -other.sender(), -other.record().timestamp)
 }
 
-// `peak` is higher than this record from the log at `sender`, or wins the tie, or is that record.
-spec fn beats(peak: Peak, record: Record, sender: Int) -> Bool {
-  (peak.record.mileage, -peak.sender, -peak.record.timestamp)
-    >= (record.mileage, -sender, -record.timestamp)
-}
-
-pub spec fn is_highest_before(found: Peak?, logs: [ModuleLog], timestamp: Int) -> Bool {
-  is_real = if found is some(peak) {
-    is_from(logs, peak) and peak.record.timestamp < timestamp
-  } else {
-    true
-  }
-
-  is_real and every sender, log in logs {
-    every record in log.records {
-      if record.timestamp < timestamp { found is some(peak) and beats(peak, record, sender) }
-    }
+// `peak` beats all the entries before `time`, and is one of them.
+pub spec fn is_highest_before<T: Entry + Equal>(peak: T, entries: [T], time: Int) -> Bool {
+  entries.has(peak) and peak.record().timestamp < time and every other in entries {
+    if other.record().timestamp < time { beats(peak, other) }
   }
 }
 
-spec fn is_rising(peaks: [Peak]) -> Bool {
+pub spec fn is_rising<T: Entry>(peaks: [T]) -> Bool {
   every j in 0..peaks.size {
     every i in 0..j {
-      peaks[i].record.timestamp <= peaks[j].record.timestamp and rank(peaks[i]) < rank(peaks[j])
+      peaks[i].time() <= peaks[j].time() and peaks[i].rank() < peaks[j].rank()
     }
   }
 }
 
-// Some peak is no later than `record`, and beats it.
-spec fn covers(peaks: [Peak], record: Record, sender: Int) -> Bool {
+// Some peak is no later than `entry`, and beats it.
+spec fn covers<T: Entry>(peaks: [T], entry: T) -> Bool {
   any peak in peaks {
-    peak.record.timestamp <= record.timestamp and beats(peak, record, sender)
+    peak.record().timestamp <= entry.record().timestamp and beats(peak, entry)
   }
 }
 
-pub spec fn are_from(peaks: [Peak], logs: [ModuleLog]) -> Bool {
-  is_rising(peaks) and (every peak in peaks { is_from(logs, peak) }) and every sender, log in logs {
-    every record in log.records { covers(peaks, record, sender) }
-  }
-}
+// Returns the peaks among the entries.
+pub fn find_all<T: Entry + Equal>(take entries: List<T>) -> List<T> {
+  claim is_rising(result)
+  claim every peak in result { (old entries).has(peak) }
+  claim every entry in old entries { covers(result, entry) }
 
-// Returns the records that outrank all those before them, in order of time.
-pub fn find_all(logs: [ModuleLog]) -> List<Peak> {
-  claim are_from(result, logs)
+  var by_time = entries
+  by_time.sort_by_int(entry => entry.time())
 
-  var by_time = List<Peak>()
-  for sender, log in logs {
-    invariant every peak in by_time { is_from(logs, peak) }
-    invariant every done in 0..sender {
-      every record in logs[done].records { by_time.has(Peak { record, sender: done }) }
-    }
-
-    by_time.append(log.records.map(record => Peak { record, sender }))
-  }
-
-  by_time.sort_by_int(peak => peak.record.timestamp)
-
-  var peaks = List<Peak>()
-  for at, peak in by_time {
+  var peaks = List<T>()
+  for at, entry in by_time {
     invariant is_rising(peaks)
-    invariant every kept in peaks { by_time[..at].has(kept) }
-    invariant every done in by_time[..at] { covers(peaks, done.record, done.sender) }
+    invariant every peak in peaks { by_time[..at].has(peak) }
+    invariant every done in by_time[..at] { covers(peaks, done) }
 
-    if peaks.last() is some(top) and rank(peak) <= rank(top) { continue }
-    peaks.push(peak)
+    if peaks.last() is some(top) and entry.rank() <= top.rank() { continue }
+    peaks.push(entry)
   }
 
   peaks
 }
 
-// Returns the highest record before `timestamp`. Ties go to the first-listed module, and then to
-// its earliest record.
-pub fn highest_before(logs: [ModuleLog], peaks: [Peak], timestamp: Int) -> Peak? {
-  proved require are_from(peaks, logs)
-  claim is_highest_before(result, logs, timestamp)
+// `peaks` are those of all the logs together.
+pub spec fn are_from(peaks: [Sent], logs: [ModuleLog]) -> Bool {
+  is_rising(peaks) and (every peak in peaks { is_from(logs, peak) }) and every sender, log in logs {
+    every record in log.records { covers(peaks, Sent { record, sender }) }
+  }
+}
 
-  peaks[..peaks.partition_point(peak => peak.record.timestamp < timestamp)].last()
+spec fn is_from(logs: [ModuleLog], sent: Sent) -> Bool {
+  sent.sender < logs.size and logs[sent.sender].records.has(sent.record)
+}
+
+// Returns the peaks of all the logs together, so that a lookup costs no more with many modules than
+// with one.
+pub fn find_across(logs: [ModuleLog]) -> List<Sent> {
+  claim are_from(result, logs)
+
+  var all = List<Sent>()
+  for sender, log in logs {
+    invariant every sent in all { is_from(logs, sent) }
+    invariant every done in 0..sender {
+      every record in logs[done].records { all.has(Sent { record, sender: done }) }
+    }
+
+    all.append(log.records.map(record => Sent { record, sender }))
+  }
+
+  find_all(all)
+}
+
+// Returns the highest record before `time`, of all those that the peaks were found among. Ties go
+// to the first-listed module, and then to its earliest record.
+pub fn highest_before<T: Entry + Equal>(peaks: [T], time: Int) -> T? {
+  proved require is_rising(peaks)
+  claim if result is some(peak) { is_highest_before(peak, peaks, time) }
+  claim every entry: T {
+    if covers(peaks, entry) and entry.record().timestamp < time {
+      result is some(peak) and beats(peak, entry)
+    }
+  }
+
+  peaks[..peaks.partition_point(peak => peak.time() < time)].last()
 }

@@ -1,6 +1,7 @@
 // Finds the records in a vehicle's mileage logs that contradict each other.
 
 import ./logbook { ModuleLog, Reading, Record, Tolerance, is_from }
+import ./peak
 
 // A suspect pair: `later` has the later timestamp, and yet reads lower by more than the tolerance.
 pub data Finding { earlier: Reading, later: Reading }
@@ -43,7 +44,7 @@ spec fn report_all_pairs(
           finding.earlier.module == witness.module
             and witness.records.has(finding.earlier.record)
             and finding.earlier.record.timestamp < later.timestamp
-            and is_no_lower(finding.earlier.record, earlier)
+            and peak.beats(finding.earlier.record, earlier)
             and finding.later.module == suspect.module
             and finding.later.record == later
         }
@@ -63,19 +64,9 @@ pub spec fn are_complete(findings: [Finding], logs: [ModuleLog], tolerance: Int)
 pub spec fn is_finding(finding: Finding, logs: [ModuleLog], tolerance: Int) -> Bool {
   (earlier, later) = (finding.earlier.record, finding.later.record)
   is_from(logs, finding.later) and contradicts(earlier, later, tolerance) and any witness in logs {
-    witness.module == finding.earlier.module and is_highest_before(earlier, witness.records, later)
+    witness.module == finding.earlier.module
+      and peak.is_highest_before(earlier, witness.records, later.timestamp)
   }
-}
-
-spec fn is_highest_before(peak: Record, records: [Record], later: Record) -> Bool {
-  records.has(peak) and every other in records {
-    if other.timestamp < later.timestamp { is_no_lower(peak, other) }
-  }
-}
-
-// `peak` is higher than `other`, or as high and no later.
-spec fn is_no_lower(peak: Record, other: Record) -> Bool {
-  (peak.mileage, -peak.timestamp) >= (other.mileage, -other.timestamp)
 }
 
 pub proof fn is_reported(finding: Finding, findings: [Finding], logs: [ModuleLog], tolerance: Int) {
@@ -98,7 +89,7 @@ pub fn has_contradiction(logs: [ModuleLog], tolerance: Tolerance) -> Bool {
   claim result == not are_consistent(logs, tolerance)
 
   records = logs.flat_map(log => log.records)
-  peaks = find_peaks(records)
+  peaks = peak.find_all(copy records)
   records.any(record => contradicting_peak(peaks, record, tolerance) is not none)
 }
 
@@ -113,61 +104,24 @@ fn contradicted_by(witness: ModuleLog, logs: [ModuleLog], tolerance: Tolerance) 
 
   claim every suspect in logs { report_all_pairs(result, witness, suspect, tolerance) }
 
-  peaks = find_peaks(witness.records)
+  peaks = peak.find_all(witness.records)
   logs.flat_map(suspect => suspect.records.filter_map(record => {
-    peak = try contradicting_peak(peaks, record, tolerance)
+    highest = try contradicting_peak(peaks, record, tolerance)
     Finding {
-      earlier: Reading { module: witness.module, record: peak },
+      earlier: Reading { module: witness.module, record: highest },
       later: Reading { module: suspect.module, record },
     }
   }))
 }
 
-spec fn is_rising(records: [Record]) -> Bool {
-  every j in 0..records.size {
-    every i in 0..j {
-      records[i].timestamp <= records[j].timestamp and records[i].mileage < records[j].mileage
-    }
-  }
-}
-
-// Some peak is no later than `record`, and no lower.
-spec fn covers(peaks: [Record], record: Record) -> Bool {
-  any peak in peaks {
-    peak.timestamp <= record.timestamp and peak.mileage >= record.mileage
-  }
-}
-
-// Returns the records that set a new highest mileage, in order of time.
-fn find_peaks(records: [Record]) -> List<Record> {
-  claim is_rising(result)
-  claim every peak in result { records.has(peak) }
-  claim every record in records { covers(result, record) }
-
-  var by_time = copy records
-  by_time.sort_by_int(record => record.timestamp)
-
-  var peaks = List<Record>()
-  for at, record in by_time {
-    invariant every peak in peaks { by_time[..at].has(peak) }
-    invariant every done in by_time[..at] { covers(peaks, done) }
-
-    if peaks.last() is some(top) and record.mileage <= top.mileage { continue }
-    peaks.push(record)
-  }
-
-  peaks
-}
-
 // Returns the highest of the peaks before `record`, if it contradicts `record`.
 fn contradicting_peak(peaks: [Record], record: Record, tolerance: Tolerance) -> Record? {
-  proved require is_rising(peaks)
+  proved require peak.is_rising(peaks)
   claim if result is some(found) { peaks.has(found) and contradicts(found, record, tolerance) }
   claim every other in peaks {
-    if contradicts(other, record, tolerance) { result is some(found) and is_no_lower(found, other) }
+    if contradicts(other, record, tolerance) { result is some(found) and peak.beats(found, other) }
   }
 
-  earlier = peaks.partition_point(peak => peak.timestamp < record.timestamp)
-  peak = try peaks[..earlier].last()
-  if i128(peak.mileage) - record.mileage > tolerance { peak } else { none }
+  highest = try peak.highest_before(peaks, record.timestamp)
+  if i128(highest.mileage) - record.mileage > tolerance { highest } else { none }
 }

@@ -2,7 +2,7 @@
 
 import ./history { History }
 import ./logbook { ModuleLog, Reading, Record, Tolerance }
-import ./peak { Peak }
+import ./peak { Sent }
 import ./rollback { Finding }
 
 // A run of one module's low records, which are those that a finding cites as its later record. It
@@ -149,7 +149,7 @@ pub fn find_setbacks(logs: [ModuleLog], tolerance: Tolerance) -> Setbacks {
     result.all.is_empty() and result.lasting.is_empty()
   }
 
-  peaks = peak.find_all(logs)
+  peaks = peak.find_across(logs)
   var setbacks = List<Setback>(), lasting = List<Setback>()
   for at, log in logs {
     invariant are_founded(setbacks, logs, tolerance) and overstate_nothing(setbacks, logs)
@@ -181,7 +181,7 @@ pub fn find_setbacks(logs: [ModuleLog], tolerance: Tolerance) -> Setbacks {
 fn setbacks_of(
   log: ModuleLog,
   logs: [ModuleLog],
-  peaks: [Peak],
+  peaks: [Sent],
   tolerance: Tolerance,
 ) -> (List<Setback>, Size?) {
   proved require logs.has(log) and peak.are_from(peaks, logs)
@@ -215,7 +215,7 @@ fn setbacks_of(
       recovery.largest_rise = max(recovery.largest_rise, -drop(before, record))
     }
 
-    highest = peak.highest_before(logs, peaks, record.timestamp) else continue
+    highest = peak.highest_before(peaks, record.timestamp) else continue
     gap = drop(highest.record, record)
     if gap <= tolerance { continue }
 
