@@ -166,9 +166,9 @@ pub fn find_setbacks(logs: [ModuleLog], tolerance: Tolerance) -> Setbacks {
         }
     }
 
-    (own, lasting_at) = setbacks_of(log, logs, peaks, tolerance)
-    if lasting_at is some(i) { lasting.push(own[i]) }
-    setbacks.append(own)
+    own = setbacks_of(log, logs, peaks, tolerance)
+    setbacks.append(take own.all)
+    lasting.append(take own.lasting)
   }
 
   setbacks.sort_by_int(setback => setback.behind_by)
@@ -177,117 +177,158 @@ pub fn find_setbacks(logs: [ModuleLog], tolerance: Tolerance) -> Setbacks {
   Setbacks { all: setbacks, lasting }
 }
 
-// Returns one module's setbacks, and the position of the latest that isn't won back.
-fn setbacks_of(
+// Returns one module's setbacks.
+fn setbacks_of(log: ModuleLog, logs: [ModuleLog], peaks: [Sent], tolerance: Tolerance) -> Setbacks {
+  proved require logs.has(log) and peak.are_from(peaks, logs)
+  claim every setback in result.all { setback.module == log.module }
+  claim are_founded(result.all, logs, tolerance)
+  claim show_all(result.all, log.module, log.records, logs, tolerance)
+  claim result.all.sum(setback => setback.low_records)
+    == log.records.count(record => is_low(record, logs, tolerance))
+  claim overstate_nothing(result.all, logs)
+  claim every setback in result.lasting { result.all.has(setback) }
+
+  in_order = log.records.sorted_by(record => (record.timestamp, record.mileage))
+
+  var tally = Tally {}
+  for at, record in in_order {
+    invariant every setback in tally.setbacks { setback.module == log.module }
+    invariant every setback in tally.setbacks { setback.low_records <= at }
+    invariant every setback in tally.setbacks { in_order[..at].has(setback.evidence.later.record) }
+    invariant are_founded(tally.setbacks, logs, tolerance)
+    invariant show_all(tally.setbacks, log.module, in_order[..at], logs, tolerance)
+    invariant tally.setbacks.sum(setback => setback.low_records)
+      == in_order[..at].count(done => is_low(done, logs, tolerance))
+    invariant overstate_nothing(tally.setbacks, logs)
+
+    // The first record is compared with itself, so it neither rises nor falls.
+    before = in_order[max(at - 1, 0)]
+    tally.note_rise(-drop(before, record))
+
+    finding = worst_finding(record, log, logs, peaks, tolerance) else continue
+
+    // A shortfall never shrinks, and it grows by at least the size of a fall.
+    prove every truth: History {
+      if truth.fits(logs) {
+        drop(before, record)
+            <= truth.shortfall(log.module, record) - truth.shortfall(log.module, before)
+          and every setback in tally.setbacks {
+            setback.loss <= truth.shortfall(log.module, before)
+          }
+      }
+    }
+
+    if drop(before, record) > tolerance {
+      tally.begin(finding, fell_from: before)
+    } else if tally.setbacks.is_empty() {
+      tally.begin(finding, fell_from: none)
+    } else {
+      tally.extend(finding)
+    }
+  }
+
+  tally.finish()
+}
+
+// Returns the finding with the largest drop to one of the log's records, if that record is low.
+fn worst_finding(
+  record: Record,
   log: ModuleLog,
   logs: [ModuleLog],
   peaks: [Sent],
   tolerance: Tolerance,
-) -> (List<Setback>, Size?) {
-  proved require logs.has(log) and peak.are_from(peaks, logs)
-  claim every setback in result.0 { setback.module == log.module }
-  claim are_founded(result.0, logs, tolerance)
-  claim show_all(result.0, log.module, log.records, logs, tolerance)
-  claim result.0.sum(setback => setback.low_records)
-    == log.records.count(record => is_low(record, logs, tolerance))
-  claim overstate_nothing(result.0, logs)
-  claim if result.1 is some(i) { i < result.0.size }
-
-  in_order = log.records.sorted_by(record => (record.timestamp, record.mileage))
-
-  // `lasting_at` leaves out the last setback, since that may yet be won back.
-  var setbacks = List<Setback>(), lasting_at: Size? = none, recovery = Recovery {}
-  for at, record in in_order {
-    invariant if lasting_at is some(i) { i < setbacks.size }
-    invariant every setback in setbacks {
-      setback.module == log.module
-        and setback.low_records <= at
-        and in_order[..at].has(setback.evidence.later.record)
-    }
-
-    invariant are_founded(setbacks, logs, tolerance)
-    invariant show_all(setbacks, log.module, in_order[..at], logs, tolerance)
-    invariant setbacks.sum(setback => setback.low_records)
-      == in_order[..at].count(done => is_low(done, logs, tolerance))
-    invariant overstate_nothing(setbacks, logs)
-
-    if in_order[..at].last() is some(before) {
-      recovery.largest_rise = max(recovery.largest_rise, -drop(before, record))
-    }
-
-    highest = peak.highest_before(peaks, record.timestamp) else continue
-    gap = drop(highest.record, record)
-    if gap <= tolerance { continue }
-
-    finding = Finding {
-      earlier: Reading { module: logs[highest.sender].module, record: highest.record },
-      later: Reading { module: log.module, record },
-    }
-
-    // The highest record of all is also the highest that its own module has before this one.
-    prove rollback.is_finding(finding, logs, tolerance)
-
-    // The vehicle had gone as far as that record, and a shortfall never shrinks.
-    prove every truth: History {
-      if truth.fits(logs) { gap <= truth.shortfall(log.module, record) }
-    }
-
-    prove every truth: History {
-      if truth.fits(logs) {
-        every setback in setbacks { setback.loss <= truth.shortfall(log.module, record) }
-      }
-    }
-
-    if in_order[..at].last() is some(before) and drop(before, record) > tolerance {
-      lasting_at = recovery.find_lasting(setbacks) else lasting_at
-      lost_before = if lasting_at is some(i) { setbacks[i].loss } else { 0 }
-      loss = capped(max(gap, lost_before + drop(before, record)))
-      prove every truth: History {
-        if truth.fits(logs) {
-          lost_before <= truth.shortfall(log.module, before)
-            and drop(before, record)
-              <= truth.shortfall(log.module, record) - truth.shortfall(log.module, before)
+) -> Finding? {
+  proved require logs.has(log) and log.records.has(record) and peak.are_from(peaks, logs)
+  claim (result is not none) == is_low(record, logs, tolerance)
+  claim if result is some(finding) {
+    finding.later.module == log.module
+      and finding.later.record == record
+      and rollback.is_finding(finding, logs, tolerance)
+      and every witness in logs {
+        every earlier in witness.records {
+          if earlier.timestamp < record.timestamp {
+            earlier.mileage <= finding.earlier.record.mileage
+          }
         }
       }
+  }
 
-      setbacks.push(begin(finding, before.timestamp, loss))
-      recovery = Recovery { fall: drop(before, record) }
-    } else if edit setbacks.last() is some(current) {
-      current.low_records += 1
-      if gap > drop(current.evidence.earlier.record, current.evidence.later.record) {
-        current.evidence = finding
-        current.loss = max(current.loss, capped(gap))
+  // The vehicle had gone as far as the earlier record.
+  claim if result is some(finding) {
+    every truth: History {
+      if truth.fits(logs) {
+        finding.earlier.record.mileage - record.mileage <= truth.shortfall(log.module, record)
       }
-    } else {
-      setbacks.push(begin(finding, none, capped(gap)))
-      recovery = Recovery {}
     }
   }
 
-  lasting_at = recovery.find_lasting(setbacks) else lasting_at
-  (setbacks, lasting_at)
+  highest = try peak.highest_before(peaks, record.timestamp)
+  if drop(highest.record, record) <= tolerance { return none }
+
+  Finding {
+    earlier: Reading { module: logs[highest.sender].module, record: highest.record },
+    later: Reading { module: log.module, record },
+  }
 }
 
-// The fall that a module's last setback began with, if any, and the most that the module has risen
-// since then from one record to the next.
-data Recovery { fall: i128? = none, largest_rise: i128 = 0 }
+// One module's setbacks so far, as its records are taken in order. The last is still open: it can
+// take more low records, and may yet be won back.
+type Tally {
+  setbacks: List<Setback> = [],
+  // The position of the latest setback before the open one that isn't won back.
+  carried_at: Size? = none,
+  // The fall that the open setback began with, if any.
+  fall: i128? = none,
+  // The most that the module has risen from one record to the next since the open setback began.
+  largest_rise: i128 = 0,
+}
+  claim if @carried_at is some(i) { i < @setbacks.size }
 
-// Returns the position of the last setback, unless it's won back.
-fn Recovery.find_lasting(self, setbacks: [Setback]) -> Size? {
-  last = try setbacks.last()
-  size = @fall else i128(last.loss)
-  if @largest_rise >= size { none } else { setbacks.size - 1 }
+// Returns the position of the latest setback that isn't won back.
+fn Tally.lasting_at(self) -> Size? {
+  open = try @setbacks.last()
+  is_won_back = @largest_rise >= (@fall else i128(open.loss))
+  if is_won_back { @carried_at } else { @setbacks.size - 1 }
 }
 
-fn begin(take evidence: Finding, fell_after: Int?, loss: Int) -> Setback {
-  Setback {
+fn Tally.note_rise(edit self, rise: i128) { @largest_rise = max(@largest_rise, rise) }
+
+// Begins a setback at a low record. `fell_from` is the record just before, if it's a fall.
+fn Tally.begin(edit self, take evidence: Finding, fell_from: Record?) {
+  proved require drop_in(evidence) > 0
+
+  low = evidence.later.record
+  @carried_at = @lasting_at()
+  @fall = fell_from.map(before => drop(before, low))
+  @largest_rise = 0
+
+  carried = if @carried_at is some(i) { @setbacks[i].loss } else { 0 }
+  @setbacks.push(Setback {
     module: evidence.later.module,
     low_records: 1,
-    fell_after,
-    behind_by: evidence.later.record.timestamp,
+    fell_after: fell_from?.timestamp,
+    behind_by: low.timestamp,
+    loss: capped(max(drop_in(evidence), carried + (@fall else 0))),
     evidence,
-    loss,
+  })
+}
+
+// Adds a low record to the open setback.
+fn Tally.extend(edit self, take finding: Finding) {
+  proved require drop_in(finding) > 0
+  proved require @setbacks.size > 0 and @setbacks[@setbacks.size - 1].low_records < Int.max_value()
+
+  edit open = @setbacks[@setbacks.size - 1]
+  open.low_records += 1
+  if drop_in(finding) > drop_in(open.evidence) {
+    open.loss = max(open.loss, capped(drop_in(finding)))
+    open.evidence = finding
   }
+}
+
+fn Tally.finish(take self) -> Setbacks {
+  lasting: List<Setback> = if @lasting_at() is some(i) { [@setbacks[i]] } else { [] }
+  Setbacks { all: @setbacks, lasting }
 }
 
 // Returns how far the vehicle has gone at least, or none if there's no record. `lasting` has each
@@ -313,6 +354,8 @@ fn least_shown_by(log: ModuleLog, lasting: [Setback]) -> Int? {
 }
 
 fn drop(from: Record, to: Record) -> i128 { i128(from.mileage) - to.mileage }
+
+fn drop_in(finding: Finding) -> i128 { drop(finding.earlier.record, finding.later.record) }
 
 // A figure that's too large for an Int is given as the largest one.
 fn capped(tenths: i128) -> Int {
