@@ -2,6 +2,8 @@
 //
 // `known` has a log for each module that was asked, with what it sends now and its saved records.
 
+part proofs/report
+
 import ./jump { Jump }
 import ./logbook { ModuleLog, Record, Tolerance }
 import ./rollback { Finding, are_consistent }
@@ -76,7 +78,8 @@ spec fn Report.has_two_sources(self) -> Bool {
   }
 }
 
-// The logs of the modules that answered.
+// The logs of the modules that answered. This doesn't call `has_answered`, so that a slip there
+// can't change the claims too.
 pub spec fn Report.accepted(self, known: [ModuleLog]) -> [ModuleLog] {
   known.filter(log => @answered.any(sent => sent.module == log.module))
 }
@@ -142,15 +145,33 @@ pub spec fn Report.counts_only_the_steady(self, known: [ModuleLog], tolerance: I
 }
 
 // The report has this reply as it came.
-pub spec fn Report.lists(self, reply: Reply) -> Bool {
+pub spec fn Report.lists(self, reply: Reply) -> Bool { is_listed(reply, @answered, @unanswered) }
+
+spec fn is_listed(reply: Reply, answered: [ModuleLog], unanswered: [Unanswered]) -> Bool {
   match reply.outcome {
-    :records(records) => any log in @answered {
+    :records(records) => any log in answered {
       log.module == reply.module and log.records == records
     }
-    :missing(reason) => any silent in @unanswered {
+    :missing(reason) => any silent in unanswered {
       silent.module == reply.module and silent.reason == reason
     }
   }
+}
+
+// The two lists have each reply as it came, and nothing else.
+pub spec fn are_sorted(replies: [Reply], answered: [ModuleLog], unanswered: [Unanswered]) -> Bool {
+  answered.size + unanswered.size == replies.size
+    and (every reply in replies { is_listed(reply, answered, unanswered) })
+    and (every log in answered {
+      any reply in replies {
+        reply.module == log.module and reply.outcome is :records(sent) and sent == log.records
+      }
+    })
+    and every silent in unanswered {
+      any reply in replies {
+        reply.module == silent.module and reply.outcome is :missing(_)
+      }
+    }
 }
 
 pub fn judge(replies: [Reply], take known: List<ModuleLog>, tolerance: Tolerance) -> Report {
@@ -163,20 +184,7 @@ pub fn judge(replies: [Reply], take known: List<ModuleLog>, tolerance: Tolerance
       and every record in reply.sent() { known[i].records.has(record) }
   }
 
-  claim every reply in replies { result.lists(reply) }
-  claim every log in result.answered {
-    any reply in replies {
-      reply.module == log.module and reply.outcome is :records(sent) and sent == log.records
-    }
-  }
-
-  claim every silent in result.unanswered {
-    any reply in replies {
-      reply.module == silent.module and reply.outcome is :missing(_)
-    }
-  }
-
-  claim result.answered.size + result.unanswered.size == replies.size
+  claim are_sorted(replies, result.answered, result.unanswered)
   claim result.spares_the_silent()
   claim rollback.are_founded(result.findings, result.accepted(old known), tolerance)
   claim rollback.are_complete(result.findings, result.accepted(old known), tolerance)
@@ -193,14 +201,57 @@ pub fn judge(replies: [Reply], take known: List<ModuleLog>, tolerance: Tolerance
   }
 
   spec all_known = known
+  Attendance { answered, unanswered } = sort_replies(replies)
   worst_jump = jump.find_worst(known, tolerance)
 
   // Most vehicles have no jump, and are spared this search.
   erratic: List<Text> = if worst_jump is none { [] } else { jump.find_erratic(known, tolerance) }
+  has_doubt = worst_jump is not none or leaves_doubt(answered, unanswered, known, tolerance)
+
+  // A module that didn't answer is never accused and changes no figure, whatever it has saved.
+  accepted = known.into_filtered(log => has_answered(log.module, answered))
+  findings = rollback.find_rollbacks(accepted, tolerance)
+  Figures { setbacks, least_mileage } = sum_up(findings, accepted, erratic, tolerance)
+
+  found = Report {
+    verdict: decide(not findings.is_empty(), has_doubt),
+    erratic,
+    setbacks,
+    least_mileage,
+    findings,
+    jump: worst_jump,
+    answered,
+    unanswered,
+  }
+
+  proof keeps_the_rules(found, all_known, has_doubt, tolerance)
+
+  found
+}
+
+table decide(has_finding: Bool, has_doubt: Bool) -> Verdict {
+  true  | _     => :rollback
+  false | true  => :inconclusive
+  false | false => :clean
+}
+
+data Attendance { answered: List<ModuleLog>, unanswered: List<Unanswered> }
+
+fn sort_replies(replies: [Reply]) -> Attendance {
+  proved require every j in 0..replies.size {
+    every i in 0..j { replies[i].module != replies[j].module }
+  }
+
+  claim are_sorted(replies, result.answered, result.unanswered)
+
+  // This is why no finding or setback can name a silent module.
+  claim every log in result.answered {
+    every silent in result.unanswered { log.module != silent.module }
+  }
 
   var answered = List<ModuleLog>(), unanswered = List<Unanswered>()
-  for reply in replies {
-    // This is why no finding or setback can name a silent module.
+  for at, reply in replies {
+    invariant are_sorted(replies[..at], answered, unanswered)
     invariant every log in answered {
       every silent in unanswered { log.module != silent.module }
     }
@@ -211,138 +262,68 @@ pub fn judge(replies: [Reply], take known: List<ModuleLog>, tolerance: Tolerance
     }
   }
 
-  // The findings leave out a silent module's saved records, so those need a search of their own.
-  has_silent_records = known.any(log => {
-    not log.records.is_empty() and not answered.any(sent => sent.module == log.module)
-  })
-
-  is_disputed = has_silent_records and rollback.has_contradiction(known, tolerance)
-
-  // A module that didn't answer is never accused and changes no figure, whatever it has saved.
-  accepted = known.into_filtered(log => answered.any(sent => sent.module == log.module))
-  findings = rollback.find_rollbacks(accepted, tolerance)
-  has_malformed = unanswered.any(silent => silent.reason == :malformed)
-  verdict: Verdict = if not findings.is_empty() {
-    :rollback
-  } else if has_second_source(answered)
-      and not has_malformed
-      and not is_disputed
-      and worst_jump is none {
-    :clean
-  } else {
-    :inconclusive
-  }
-
-  spec all_accepted = accepted
-  steady = accepted.into_filtered(log => not erratic.has(log.module))
-
-  proof stay_distinct(all_known, answered, erratic)
-  prove logbook.are_distinct(steady)
-
-  // Most vehicles have no finding, and are spared this search.
-  Setbacks { all: setbacks, lasting } = if findings.is_empty() {
-    Setbacks {}
-  } else {
-    setback.find_setbacks(steady, tolerance)
-  }
-
-  prove setback.are_founded(setbacks, steady, tolerance)
-      and setback.are_complete(setbacks, steady, tolerance)
-      and setback.overstate_nothing(setbacks, steady)
-      and setback.are_founded(lasting, steady, tolerance)
-      and setback.overstate_nothing(lasting, steady) by {
-    if findings.is_empty() { setback.none_are_needed(all_accepted, steady, tolerance) }
-  }
-
-  prove if setback.find_setbacks(steady, tolerance) returns searched {
-    setbacks == searched.all and lasting == searched.lasting
-  }
-
-  least_mileage = setback.least_mileage(steady, lasting)
-  prove setback.is_least_mileage(least_mileage, steady)
-
-  found = Report {
-    verdict,
-    erratic,
-    setbacks,
-    least_mileage,
-    findings,
-    jump: worst_jump,
-    answered,
-    unanswered,
-  }
-
-  proof has_explanation(found, all_known, tolerance)
-
-  // The verdict's proof is slow without these steps.
-  proof is_consistent_without_findings(found.findings, all_accepted, tolerance)
-  prove if found.findings.first() is some(finding) {
-    logbook.is_from(all_accepted, finding.earlier)
-      and logbook.is_from(all_accepted, finding.later)
-      and not are_consistent(all_accepted, tolerance)
-  }
-
-  proof more_records_clear_nobody(found, all_known, tolerance)
-
-  found
+  Attendance { answered, unanswered }
 }
 
-proof fn stay_distinct(known: [ModuleLog], answered: [ModuleLog], erratic: [Text]) {
-  require logbook.are_distinct(known)
-
-  spec accepted = known.filter(log => answered.any(sent => sent.module == log.module))
-  claim logbook.are_distinct(accepted)
-  claim logbook.are_distinct(accepted.filter(log => not erratic.has(log.module)))
+fn has_answered(module: Str, answered: [ModuleLog]) -> Bool {
+  answered.any(log => log.module == module)
 }
 
-proof fn is_consistent_without_findings(findings: [Finding], logs: [ModuleLog], tolerance: Int) {
-  require rollback.are_complete(findings, logs, tolerance)
-  claim if findings.is_empty() { are_consistent(logs, tolerance) }
-}
+// Says whether anything rules out a clean verdict, other than a finding or a jump.
+fn leaves_doubt(
+  answered: [ModuleLog],
+  unanswered: [Unanswered],
+  known: [ModuleLog],
+  tolerance: Tolerance,
+) -> Bool {
+  if not has_second_source(answered) { return true }
+  if unanswered.any(silent => silent.reason == :malformed) { return true }
 
-proof fn more_records_clear_nobody(found: Report, known: [ModuleLog], tolerance: Int) {
-  require found.has_right_verdict(known, tolerance)
-  require every sent in found.answered {
-    any log in known {
-      log.module == sent.module and every record in sent.records { log.records.has(record) }
-    }
-  }
-
-  claim found.is_no_kinder_than_the_logs(tolerance)
-}
-
-proof fn has_explanation(found: Report, known: [ModuleLog], tolerance: Int) {
-  require rollback.are_founded(found.findings, found.accepted(known), tolerance)
-  require rollback.are_complete(found.findings, found.accepted(known), tolerance)
-  require jump.are_erratic(found.erratic, known, tolerance)
-  require setback.are_founded(found.setbacks, found.steady(known), tolerance)
-  require setback.are_complete(found.setbacks, found.steady(known), tolerance)
-  require if found.verdict == :rollback { found.findings.size > 0 }
-  require every log in found.answered {
-    every silent in found.unanswered { log.module != silent.module }
-  }
-
-  claim found.explains_findings(known, tolerance)
-  claim found.counts_only_the_steady(known, tolerance)
-
-  prove every each in found.setbacks { found.findings.has(each.evidence) } by {
-    rollback.is_reported(each.evidence, found.findings, found.accepted(known), tolerance)
-  }
-
-  are_all_steady = every log in found.answered { not found.erratic.has(log.module) }
-  prove if are_all_steady and found.findings.first() is some(finding) {
-    logbook.is_from(found.steady(known), finding.earlier)
-      and logbook.is_from(found.steady(known), finding.later)
-      and found.setbacks.size > 0
-  } by {
-    if found.findings.first() is some(first) {
-      setback.has_one(first, found.setbacks, found.steady(known), tolerance)
-    }
-  }
+  // The findings show any contradiction unless a silent module has saved records, so only then are
+  // all the records searched.
+  known.any(log => not log.records.is_empty() and not has_answered(log.module, answered))
+    and rollback.has_contradiction(known, tolerance)
 }
 
 // An empty log confirms nothing, so it isn't a source.
 fn has_second_source(logs: [ModuleLog]) -> Bool {
   first = logs.first_where(log => not log.records.is_empty()) else return false
   logs.any(log => log.module != first.module and not log.records.is_empty())
+}
+
+data Figures { setbacks: List<Setback>, least_mileage: Int? }
+
+// Works out the figures from the steady modules' logs.
+fn sum_up(
+  findings: [Finding],
+  take accepted: List<ModuleLog>,
+  erratic: [Text],
+  tolerance: Tolerance,
+) -> Figures {
+  spec steady_logs = (old accepted).filter(log => not erratic.has(log.module))
+
+  proved require logbook.are_distinct(accepted)
+    and rollback.are_complete(findings, accepted, tolerance)
+  claim logbook.are_distinct(steady_logs)
+  claim setback.are_founded(result.setbacks, steady_logs, tolerance)
+  claim setback.are_complete(result.setbacks, steady_logs, tolerance)
+  claim setback.overstate_nothing(result.setbacks, steady_logs)
+  claim setback.is_least_mileage(result.least_mileage, steady_logs)
+  claim if setback.find_setbacks(steady_logs, tolerance) returns searched {
+    result.setbacks == searched.all
+      and result.least_mileage == setback.least_mileage(steady_logs, searched.lasting)
+  }
+
+  spec all_accepted = accepted
+  steady = accepted.into_filtered(log => not erratic.has(log.module))
+  proof if findings.is_empty() { setback.none_are_needed(all_accepted, steady, tolerance) }
+
+  // Most vehicles have no finding, and are spared this search.
+  Setbacks { all, lasting } = if findings.is_empty() {
+    Setbacks {}
+  } else {
+    setback.find_setbacks(steady, tolerance)
+  }
+
+  Figures { setbacks: all, least_mileage: setback.least_mileage(steady, lasting) }
 }
