@@ -110,7 +110,7 @@ spec fn accounts_for(found: Report, modules: [Module]) -> Bool {
 }
 
 // `known` has each module's saved records, with what the report says that it sends now.
-spec fn are_known(known: [ModuleLog], modules: [Module], found: Report) -> Bool {
+spec fn are_merged_from_report(known: [ModuleLog], modules: [Module], found: Report) -> Bool {
   opaque
   known.size == modules.size and every i, module in modules {
     known[i].module == module.name
@@ -138,13 +138,14 @@ spec fn outcome_of(heard: Heard) -> Outcome {
   }
 }
 
-// What a module sends now and has saved, or nothing unless its log came in time.
-spec fn evidence_of(module: Module, outcome: Outcome) -> [Record] {
+// The records that can give a finding: what a module sends now and has saved, or nothing unless its
+// log came in time.
+spec fn accepted_records_of(module: Module, outcome: Outcome) -> [Record] {
   if outcome is :records(sent) { sent + module.saved } else { [] }
 }
 
 // What a module sends now and has saved, whether or not it answered.
-spec fn records_of(module: Module, outcome: Outcome) -> [Record] {
+spec fn all_records_of(module: Module, outcome: Outcome) -> [Record] {
   if outcome is :records(sent) { sent + module.saved } else { module.saved }
 }
 
@@ -170,7 +171,8 @@ spec fn has_gap(firsts: [Record], seconds: [Record], tolerance: Int) -> Bool {
 }
 
 // Asks all the modules at once, and compares the logs that come in time and the saved records. It
-// returns when each has answered or passed its own deadline.
+// returns when each has answered or been given up. That's after its own deadline and a last wait of
+// 1 ms, which is repeated if the thread was held meanwhile, up to eight waits in all.
 export fn inspect(modules: [Module], plausible: Window, tolerance: Tolerance) waits -> Report
     fails Problem {
   claim (fails :duplicate_module(_)) == not have_distinct_names(modules)
@@ -185,7 +187,7 @@ export fn inspect(modules: [Module], plausible: Window, tolerance: Tolerance) wa
   claim if succeeds { accounts_for(result, modules) and result.spares_the_silent() }
   claim if succeeds {
     any known: List<ModuleLog> {
-      are_known(known, modules, result)
+      are_merged_from_report(known, modules, result)
         and rollback.are_founded(result.findings, result.accepted(known), tolerance)
         and rollback.are_complete(result.findings, result.accepted(known), tolerance)
         and jump.is_worst(result.jump, known, tolerance)
@@ -242,8 +244,8 @@ export fn inspect(modules: [Module], plausible: Window, tolerance: Tolerance) wa
     every read_by_deadline(a, _) returned first {
       every read_by_deadline(b, _) returned second {
         not has_drop(
-          evidence_of(a, outcome_of(first)),
-          evidence_of(b, outcome_of(second)),
+          accepted_records_of(a, outcome_of(first)),
+          accepted_records_of(b, outcome_of(second)),
           tolerance,
         )
       }
@@ -255,7 +257,8 @@ export fn inspect(modules: [Module], plausible: Window, tolerance: Tolerance) wa
   claim if succeeds and result.verdict == :clean {
     every read_by_deadline(a, _) returned first {
       first is not :whole(:malformed) and every read_by_deadline(b, _) returned second {
-        (firsts, seconds) = (records_of(a, outcome_of(first)), records_of(b, outcome_of(second)))
+        (firsts, seconds) =
+          (all_records_of(a, outcome_of(first)), all_records_of(b, outcome_of(second)))
         not has_drop(firsts, seconds, tolerance) and not has_gap(firsts, seconds, tolerance)
       }
     }
@@ -266,7 +269,11 @@ export fn inspect(modules: [Module], plausible: Window, tolerance: Tolerance) wa
   claim if succeeds and (result.verdict == :rollback or not result.findings.is_empty()) {
     any read_by_deadline(a, _) returned first {
       any read_by_deadline(b, _) returned second {
-        has_drop(evidence_of(a, outcome_of(first)), evidence_of(b, outcome_of(second)), tolerance)
+        has_drop(
+          accepted_records_of(a, outcome_of(first)),
+          accepted_records_of(b, outcome_of(second)),
+          tolerance,
+        )
       }
     }
   }
@@ -297,7 +304,7 @@ export fn inspect(modules: [Module], plausible: Window, tolerance: Tolerance) wa
   spec all_known = known
   found = report.judge(replies, known, tolerance)
 
-  proof follows_the_evidence(found, modules, replies, all_known, tolerance)
+  proof verdict_fits_the_replies(found, modules, replies, all_known, tolerance)
 
   // That lemma speaks of the replies, and the claims speak of what the bus answered.
   prove every read_by_deadline(asked, _) returned heard {
@@ -362,18 +369,26 @@ fn read_by_deadline(module: Module, plausible: Window) -> Heard {
     name == module.name and (result == :whole(answer) or result == :cut_short(answer))
   }
 
+  // `wait_out` keeps the deadline, since one given to `within` would drop an answer that's waiting.
+  // `within` is here only to say whether the read was interrupted, which `cancel_when` doesn't.
   tasks.cancel_when(
     () => tasks.within(forever, () => Bus.read_log(module.name, plausible)),
     () => wait_out(module.deadline),
   )
 }
 
+// The wait after a deadline, in which the host hands over the answers that are waiting.
+const last_wait = 1ms
+
+// On a free thread, a sleep takes at most this much more than it asks for.
+const max_oversleep = 1ms
+
 // A thread that's never free would otherwise keep a silent module's wait going forever.
 const max_last_waits = 8
 
 // Ends once the deadline has passed, and the host has handed over the answers that are waiting. It
 // only does that when every task waits, and a timer that runs out while the thread is held comes
-// first. So this ends with a short wait, which it repeats if the thread was held meanwhile.
+// first. So this ends with a last wait, which it repeats if the thread was held meanwhile.
 fn wait_out(deadline: Deadline) {
   if tasks.sleep(deadline) is not :woke { return }
 
@@ -383,9 +398,8 @@ fn wait_out(deadline: Deadline) {
     _ = tasks.sleep(0s)
 
     start = Clock.monotonic()
-    _ = tasks.sleep(1ms)
-
-    // On a free thread, a sleep takes at most a millisecond more than it asks for.
-    if Clock.monotonic() - start <= 2ms { return }
+    _ = tasks.sleep(last_wait)
+    was_held = Clock.monotonic() - start > last_wait + max_oversleep
+    if not was_held { return }
   }
 }

@@ -5,7 +5,7 @@ import ./report { Unanswered }
 const window = Window { earliest: 1000, latest: 2000 }
 
 // How long after its deadline a silent module is given up, if the thread is free.
-const last_wait = 1ms
+const expected_last_wait = 1ms
 
 // A module of a fake vehicle, which answers after `delay`. If it's interrupted, it answers all the
 // same, so the library is what has to throw a late log away.
@@ -99,7 +99,7 @@ test "each module has its own deadline, and a late log is no evidence" {
     Unanswered { module: "cluster", reason: :timed_out },
     Unanswered { module: "body", reason: :timed_out },
   ]
-  expect Clock.monotonic() - start == 2s + last_wait
+  expect Clock.monotonic() - start == 2s + expected_last_wait
 }
 
 test "a deadline of a millisecond or less still ends the wait" {
@@ -109,7 +109,7 @@ test "a deadline of a millisecond or less still ends the wait" {
   expect found.unanswered == [Unanswered { module: "body", reason: :timed_out }]
 
   // The simulator rounds a sleep up to a whole millisecond.
-  expect Clock.monotonic() - start == 1ms + last_wait
+  expect Clock.monotonic() - start == 1ms + expected_last_wait
 }
 
 test "a module that gives no log is listed with the reason" {
@@ -314,27 +314,27 @@ test "the report and the time it takes are those of a plain model" (plans: Plans
   fakes = each(without_saved(all_fakes), all_fakes)
 
   var answered = List<logbook.ModuleLog>(), unanswered = List<Unanswered>(), longest = 0s
-  var evidence = List<Record>()
+  var accepted = List<Record>()
   for fake in fakes {
     module = fake.name
-    longest = max(longest, min(fake.delay, fake.deadline + last_wait))
+    longest = max(longest, min(fake.delay, fake.deadline + expected_last_wait))
     if fake.delay > fake.deadline {
       unanswered.push(Unanswered { module, reason: :timed_out })
     } else if fake.answer is :records(records) {
       answered.push(logbook.ModuleLog { module, records })
-      evidence.append(records + fake.saved)
+      accepted.append(records + fake.saved)
     } else {
       reason: report.Reason = if fake.answer is :malformed { :malformed } else { :unreachable }
       unanswered.push(Unanswered { module, reason })
     }
   }
 
-  records = evidence + fakes.flat_map(fake => fake.saved)
+  records = accepted + fakes.flat_map(fake => fake.saved)
   has_jump = records.any(a => records.any(b => {
     a.timestamp <= b.timestamp and b.mileage > a.mileage + 10 + (b.timestamp - a.timestamp)
   }))
 
-  verdict: report.Verdict = if contradict(evidence) {
+  verdict: report.Verdict = if contradict(accepted) {
     :rollback
   } else if contradict(records)
       or has_jump
