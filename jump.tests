@@ -1,13 +1,7 @@
-// Each log's module is named for its position.
-fn logs_of(entries: [List<(Int, Int)>]) -> List<ModuleLog> {
-  List.filled_by(entries.size, at => ModuleLog {
-    module: "{at}",
-    records: entries[at].map(((timestamp, mileage)) => Record { timestamp, mileage }),
-  })
-}
+import ./helpers { Pair, Small, SmallLog, logs_of, small_logs_of }
 
 // Writes the worst jump as "module (timestamp, mileage) to module (timestamp, mileage)".
-fn worst_in(entries: [List<(Int, Int)>], tolerance: Tolerance = 10) -> Text {
+fn worst_in(entries: [List<Pair>], tolerance: Tolerance = 10) -> Text {
   worst = find_worst(logs_of(entries), tolerance) else return "no jump"
   "{show(worst.lower)} to {show(worst.higher)}"
 }
@@ -62,14 +56,11 @@ test "the largest numbers don't overflow" {
     == "0 ({high}, {low}) to 1 ({high}, {high})"
 }
 
-// With so few values, ties and rises of just the limit are common.
-type Small = Int where 0 <= it <= 7
-
 test "the jump is the worst in a comparison of every pair" (
-  entries: [List<(Small, Small)>; 3],
+  entries: [SmallLog; 3],
   tolerance: Small,
 ) {
-  logs = logs_of(entries.map(log => log.map(((at, tenths)) => (Int(at), Int(tenths)))))
+  logs = small_logs_of(entries)
   readings = logs.flat_map(log => log.records.map(record => Reading { module: log.module, record }))
 
   var jumps = List<(Int, Jump)>()

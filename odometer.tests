@@ -1,5 +1,6 @@
 import sim
 
+import ./helpers { Pair, Small, SmallLog, log_of, records_of }
 import ./report { Unanswered }
 
 const window = Window { earliest: 1000, latest: 2000 }
@@ -58,7 +59,7 @@ test "a finding cites what the modules sent" {
 
 test "an empty log is an answer" {
   found = inspect_fakes([FakeModule { name: "body", delay: 10ms, answer: :records([]) }])
-  expect found.answered == [logbook.ModuleLog { module: "body", records: [] }]
+  expect found.answered == [log_of("body", [])]
   expect found.unanswered.is_empty() and found.verdict == :inconclusive
 }
 
@@ -66,7 +67,7 @@ test "a log whose mileage falls is used as it came" {
   // The first was wound back. The second is honest, and has its newest record first.
   (first, second, verdict) =
     each<(Int, Int, report.Verdict)>((1400, 1500, :rollback), (2000, 1200, :clean))
-  records = [Record { timestamp: first, mileage: 900 }, Record { timestamp: second, mileage: 100 }]
+  records = records_of([(first, 900), (second, 100)])
   found = inspect_fakes([
     FakeModule { name: "cluster", delay: 10ms, answer: :records(records) },
     fake("engine", 10ms, 1000, 0),
@@ -161,7 +162,7 @@ test "a module that's listed twice is refused before any is asked" {
 test "an implausible saved record is refused before any module is asked" {
   (timestamp, mileage) = each((999, 0), (2001, 0), (1500, -1))
   bad = Record { timestamp, mileage }
-  edges = [Record { timestamp: 1000, mileage: 0 }, Record { timestamp: 2000, mileage: 0 }].list()
+  edges = records_of([(1000, 0), (2000, 0)])
   modules = [
     Module { name: "cluster", deadline: 1s, saved: edges },
     Module { name: "engine", deadline: 1s, saved: edges + [bad] },
@@ -176,12 +177,11 @@ test "an implausible saved record is refused before any module is asked" {
 }
 
 // The cluster gives no log, in each way that it can, and the engine and the body agree.
-fn inspect_with_silent_cluster(entries: [(Int, Int)]) -> Report {
+fn inspect_with_silent_cluster(entries: [Pair]) -> Report {
   (delay, answer) =
     each<(Duration, Bus.read_log)>((1h, :records([])), (10ms, :malformed), (10ms, :unreachable))
-  records = entries.map(((timestamp, mileage)) => Record { timestamp, mileage })
   inspect_fakes([
-    FakeModule { name: "cluster", delay, answer, saved: records },
+    FakeModule { name: "cluster", delay, answer, saved: records_of(entries) },
     fake("engine", 10ms, 1500, 700),
     fake("body", 10ms, 1500, 700),
   ])
@@ -262,14 +262,12 @@ test "whichever calls are lost or late, the verdict rests on the modules that an
   })
 }
 
-// With so few values, ties and drops of just the tolerance are common.
-type Small = Int where 0 <= it <= 7
-type Conduct = sends(List<(Small, Small)>) | garbles | is_absent
-data Plan { conduct: Conduct, delay: Small, deadline: Small, saved: List<(Small, Small)> }
+type Conduct = sends(SmallLog) | garbles | is_absent
+data Plan { conduct: Conduct, delay: Small, deadline: Small, saved: SmallLog }
 type Plans = List<Plan> where it.size <= 5
 
-fn planned_records(entries: [(Small, Small)]) -> List<Record> {
-  entries.map(((time, tenths)) => Record { timestamp: window.earliest + time, mileage: tenths * 5 })
+fn planned_records(entries: SmallLog) -> List<Record> {
+  records_of(entries.map(((time, tenths)) => (window.earliest + time, tenths * 5)))
 }
 
 // A delay is an even number of ticks, a deadline is an odd one and a tick is longer than the last
@@ -313,7 +311,7 @@ test "the report and the time it takes are those of a plain model" (plans: Plans
   all_fakes = planned_fakes(plans, tick)
   fakes = each(without_saved(all_fakes), all_fakes)
 
-  var answered = List<logbook.ModuleLog>(), unanswered = List<Unanswered>(), longest = 0s
+  var answered = List<ModuleLog>(), unanswered = List<Unanswered>(), longest = 0s
   var accepted = List<Record>()
   for fake in fakes {
     module = fake.name
@@ -321,7 +319,7 @@ test "the report and the time it takes are those of a plain model" (plans: Plans
     if fake.delay > fake.deadline {
       unanswered.push(Unanswered { module, reason: :timed_out })
     } else if fake.answer is :records(records) {
-      answered.push(logbook.ModuleLog { module, records })
+      answered.push(ModuleLog { module, records })
       accepted.append(records + fake.saved)
     } else {
       reason: report.Reason = if fake.answer is :malformed { :malformed } else { :unreachable }
@@ -397,9 +395,9 @@ test "saved records never make a vehicle clean, and never undo a rollback" (plan
 }
 
 // The records are 100 seconds apart, since a jump would rule out a clean verdict anyway.
-test "no vehicle is clean if any two of its records contradict" (entries: List<(Small, Small)>) {
+test "no vehicle is clean if any two of its records contradict" (entries: SmallLog) {
   cluster = entries.map(((time, tenths)) => (1150 + 100 * time, 680 + 5 * tenths))
-  records = (cluster + [(1500, 700)]).map(((timestamp, mileage)) => Record { timestamp, mileage })
+  records = records_of(cluster + [(1500, 700)])
   found = inspect_with_silent_cluster(cluster)
   expect found.findings.is_empty() and found.setbacks.is_empty() and found.least_mileage == 700
   if contradict(records) { expect found.verdict == :inconclusive }

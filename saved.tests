@@ -1,6 +1,4 @@
-fn records_of(entries: [(Int, Int)]) -> List<Record> {
-  entries.map(((timestamp, mileage)) => Record { timestamp, mileage })
-}
+import ./helpers { records_of }
 
 test "a saved record counts once, and not at all if it's sent again" {
   sent = records_of([(0, 900), (2, 710), (2, 710)])

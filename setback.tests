@@ -1,16 +1,8 @@
-type Entries = List<(Int, Int)>
-
-// Each log's module is named for its position.
-fn logs_of(entries: [Entries]) -> List<ModuleLog> {
-  List.filled_by(entries.size, at => ModuleLog {
-    module: "{at}",
-    records: entries[at].map(((timestamp, mileage)) => Record { timestamp, mileage }),
-  })
-}
+import ./helpers { Pair, Small, SmallLog, logs_of, small_logs_of }
 
 // Writes each setback as "module when, low records, loss: evidence", where a record is written as
 // "module@timestamp".
-fn setbacks_in(entries: [Entries], tolerance: Tolerance = 10) -> List<Text> {
+fn setbacks_in(entries: [List<Pair>], tolerance: Tolerance = 10) -> List<Text> {
   find_setbacks(logs_of(entries), tolerance).all.map(setback => {
     time = if setback.fell_after is some(before) { "fell {before} to" } else { "behind by" }
     evidence = "{show(setback.evidence.earlier)} > {show(setback.evidence.later)}"
@@ -70,7 +62,7 @@ test "a loss stops at the largest number" {
   expect find_setbacks(logs, 10).all.map(setback => setback.loss) == [top - 1, top, top]
 }
 
-fn least_in(entries: [Entries]) -> Int? {
+fn least_in(entries: [List<Pair>]) -> Int? {
   logs = logs_of(entries)
   least_mileage(logs, find_setbacks(logs, 10).lasting)
 }
@@ -175,13 +167,8 @@ fn plain_least_mileage(logs: [ModuleLog], all: [PlainSetback]) -> Int? {
   figures.max()
 }
 
-// With so few values, ties and drops of just the tolerance are common.
-type Small = Int where 0 <= it <= 7
-
-test "the setbacks and the least mileage are those of a plain model" (
-  entries: [List<(Small, Small)>; 3],
-) {
-  logs = logs_of(entries.map(log => log.map(((at, tenths)) => (Int(at), Int(tenths)))))
+test "the setbacks and the least mileage are those of a plain model" (entries: [SmallLog; 3]) {
+  logs = small_logs_of(entries)
   for tolerance in 0..=3 {
     setbacks = find_setbacks(logs, tolerance)
     plain = plain_setbacks(logs, tolerance)
@@ -197,7 +184,7 @@ data Day { driven: Small, stray: Small? }
 test "stray low readings never make a vehicle seem to have gone further than it has" (
   days: List<Day>,
 ) {
-  var cluster = Entries(), engine: Entries = [(0, 35)], mileage = 35
+  var cluster = List<Pair>(), engine: List<Pair> = [(0, 35)], mileage = 35
   for at, day in days {
     if day.stray is some(stray) { cluster.push((2 * at + 1, 5 * stray)) }
     mileage += 5 * day.driven
