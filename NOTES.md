@@ -26,4 +26,3 @@ A module's *records* are those that it sends now, and those that the caller save
 - A `Bus` that answers `TimedOut` or `Canceled` has that module listed as timed out, and the inspection goes on.
 - A deadline beyond Stet's range of times, such as `Micros(i64::MAX)`, is refused.
 - Modules' names are compared exactly.
-- In the command's file, a line's first word says what kind it is. So one whose keyword is itself damaged or mistyped is part of the reply above it, and makes that malformed.
