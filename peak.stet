@@ -59,11 +59,15 @@ spec fn covers<T: Entry>(peaks: [T], entry: T) -> Bool {
   }
 }
 
+pub spec fn are_peaks_of<T: Entry + Equal>(peaks: [T], entries: [T]) -> Bool {
+  is_rising(peaks)
+    and (every peak in peaks { entries.has(peak) })
+    and every entry in entries { covers(peaks, entry) }
+}
+
 // Returns the peaks among the entries.
 pub fn find_all<T: Entry + Equal>(take entries: List<T>) -> List<T> {
-  claim is_rising(result)
-  claim every peak in result { (old entries).has(peak) }
-  claim every entry in old entries { covers(result, entry) }
+  claim are_peaks_of(result, old entries)
 
   var by_time = entries
   by_time.sort_by_int(entry => entry.time())

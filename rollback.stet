@@ -105,13 +105,35 @@ fn contradicted_by(witness: ModuleLog, logs: [ModuleLog], tolerance: Tolerance) 
   claim every suspect in logs { report_all_pairs(result, witness, suspect, tolerance) }
 
   peaks = peak.find_all(witness.records)
-  logs.flat_map(suspect => suspect.records.filter_map(record => {
+  logs.flat_map(suspect => findings_between(witness, peaks, suspect, tolerance))
+}
+
+// Returns the findings with an earlier record among `witness`'s peaks, and a later one in
+// `suspect`.
+fn findings_between(
+  witness: ModuleLog,
+  peaks: [Record],
+  suspect: ModuleLog,
+  tolerance: Tolerance,
+) -> List<Finding> {
+  proved require peak.are_peaks_of(peaks, witness.records)
+  claim every finding in result {
+    finding.earlier.module == witness.module
+      and witness.records.has(finding.earlier.record)
+      and finding.later.module == suspect.module
+      and suspect.records.has(finding.later.record)
+      and contradicts(finding.earlier.record, finding.later.record, tolerance)
+  }
+
+  claim report_all_pairs(result, witness, suspect, tolerance)
+
+  suspect.records.filter_map(record => {
     highest = try contradicting_peak(peaks, record, tolerance)
     Finding {
       earlier: Reading { module: witness.module, record: highest },
       later: Reading { module: suspect.module, record },
     }
-  }))
+  })
 }
 
 // Returns the highest of the peaks before `record`, if it contradicts `record`.
