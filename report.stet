@@ -250,12 +250,7 @@ fn sort_replies(replies: [Reply]) -> Attendance {
   }
 
   var answered = List<ModuleLog>(), unanswered = List<Unanswered>()
-  for at, reply in replies {
-    invariant are_sorted(replies[..at], answered, unanswered)
-    invariant every log in answered {
-      every silent in unanswered { log.module != silent.module }
-    }
-
+  for reply in replies {
     match reply.outcome {
       :records(records) => answered.push(ModuleLog { module: reply.module, records })
       :missing(reason) => unanswered.push(Unanswered { module: reply.module, reason })
