@@ -201,11 +201,13 @@ pub fn judge(replies: [Reply], take known: List<ModuleLog>, tolerance: Tolerance
   }
 
   spec all_known = known
-  Attendance { answered, unanswered } = sort_replies(replies)
   worst_jump = jump.find_worst(known, tolerance)
 
   // Most vehicles have no jump, and are spared this search.
   erratic: List<Text> = if worst_jump is none { [] } else { jump.find_erratic(known, tolerance) }
+
+  // This copies the logs, so it comes after the searches above have freed their own copies.
+  Attendance { answered, unanswered } = sort_replies(replies)
   has_doubt = worst_jump is not none or leaves_doubt(answered, unanswered, known, tolerance)
 
   // A module that didn't answer is never accused and changes no figure, whatever it has saved.
